@@ -1,0 +1,27 @@
+// A simulated combination weigher for kimchi, which plant software drives over TCP.
+import cli
+import net
+import tasks
+import server/listener
+import ./state { Shared }
+import ./talk
+
+data Options is cli.Cli {
+  listen: net.Address,  // where clients connect
+}
+
+// The exit code is 2 for a bad option, and 1 for any other failure.
+fn main() {
+  options = cli.read<Options>("weigher")
+  with Shared = state.new() {
+    has_listened = listener.serve(
+      options.listen.host,
+      options.listen.port,
+      talk.options,
+      port => Console.line("listening on {options.listen.line_with_port(port)}"),
+      talk.handle_connection,
+      talk.send_goodbye,
+    )
+    if not has_listened { tasks.quit(1) }
+  }
+}

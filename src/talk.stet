@@ -1,0 +1,52 @@
+// Handles one connection: it reads each line, runs its command, and sends the reply.
+import net
+import shared_state
+import tasks
+import server/listener
+import ./protocol
+import ./state { Shared }
+import ./target { Grams, Target }
+
+const max_line_size = 256
+
+pub const options: listener.Options = listener.Options {
+  files_per_connection: 0,
+  shutdown_timeout: 4s,
+  limits: tasks.Limits { cpu: :per_slice(10s), memory: 1 << 20 },
+}
+
+pub fn handle_connection(edit connection: listener.Connection) {
+  loop {
+    connection.mark_idle()  // A shutdown doesn't wait for a connection that is between requests.
+    line = connection.read_line(max_line_size)
+
+    // A bad line closes the connection, since the client may be speaking some other protocol.
+    command = protocol.parse_command(line) else return connection.send("error bad_command\n")
+    reply = match command {
+      :show_target => show_target()
+      :set_target(label, aim, upper) => set_target(label, aim, upper)
+    }
+
+    connection.send(reply)
+  }
+}
+
+fn show_target() -> Text {
+  target = shared_state.read(Shared, state => state.target) else return "error no_target\n"
+  protocol.target_line(target)
+}
+
+fn set_target(label: Grams, aim: Grams, upper: Grams) -> Text {
+  target = Target.from_weights(label, aim, upper) else return "error bad_target\n"
+  shared_state.change(Shared, (state, _) => { state.target = target })
+  protocol.target_line(target)
+}
+
+// The listener calls this whenever a connection ends, unless handle_connection returned normally.
+pub fn send_goodbye(socket: net.Conn, reason: listener.EndReason) {
+  match reason {
+    :full => _ = Net.write(socket, "error too_many_clients\n")
+    :too_long => _ = Net.write(socket, "error bad_command\n")
+    :draining | :idle | :stopped(_) | :closed | :aborted => {}
+  }
+}

@@ -1,0 +1,25 @@
+// What a jar should weigh.
+
+// The scales read to a tenth of a gram. Every weight is exact, so the books always add up.
+pub type Grams = Decimal(1)
+
+pub const min_label: Grams = 50
+pub const max_upper: Grams = 10_000
+
+pub data Target {
+  label: Grams,  // what's printed on the jar, and the least that may be released
+  aim: Grams,    // what the machine tries for
+  upper: Grams,  // the most that may be released
+} where min_label <= label <= aim <= upper <= max_upper
+
+// Returns none if the weights are out of order, or outside the machine's range.
+pub fn Target.from_weights(label: Grams, aim: Grams, upper: Grams) -> Target? {
+  if min_label <= label <= aim <= upper <= max_upper { Target { label, aim, upper } } else { none }
+}
+
+expect Target.from_weights(50, 50, 50) is not none
+expect Target.from_weights(50, 505, 10_000) is not none
+expect Target.from_weights(49.9, 50, 60) is none
+expect Target.from_weights(500, 499.9, 520) is none
+expect Target.from_weights(500, 520.1, 520) is none
+expect Target.from_weights(500, 505, 10_000.1) is none
