@@ -82,6 +82,7 @@ fn search(
   cost_to_beat: Grams?,
 ) -> Combination? {
   require count <= offers.size
+  claim terminates
   claim if result is some(found) {
     is_choice(offers, found.hoppers, count)
       and found.total.units == total.units + total_of(offers, found.hoppers)

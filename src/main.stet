@@ -3,17 +3,24 @@ import cli
 import net
 import tasks
 import server/listener
-import ./state { Shared }
+import ./kimchi { Kimchi }
+import ./ring { HopperCount, Ring }
+import ./state { Shared, Speed }
 import ./talk
+import ./weigher { Weigher }
 
 data Options is cli.Cli {
-  listen: net.Address,  // where clients connect
+  listen: net.Address,        // where clients connect
+  hoppers: HopperCount = 14,  // how many hoppers the ring has
+  seed: Int = 1,              // picks how the kimchi falls
+  speed: Speed = 1,           // how many times faster than real time to run
 }
 
 // The exit code is 2 for a bad option, and 1 for any other failure.
 fn main() {
   options = cli.read<Options>("weigher")
-  with Shared = state.new() {
+  ring = Ring(options.hoppers, Kimchi(options.seed))
+  with Shared = state.new(Weigher(ring)) {
     has_listened = listener.serve(
       options.listen.host,
       options.listen.port,
@@ -21,6 +28,7 @@ fn main() {
       port => Console.line("listening on {options.listen.line_with_port(port)}"),
       talk.handle_connection,
       talk.send_goodbye,
+      background: () => state.run_machine(options.speed),
     )
     if not has_listened { tasks.quit(1) }
   }

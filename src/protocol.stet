@@ -1,13 +1,16 @@
 // The lines that clients send and receive. README.md describes them.
+import ./ring { Ring }
 import ./target { Grams, Target }
 
-pub type Command = show_target | set_target(label: Grams, aim: Grams, upper: Grams)
+pub type Command = show_target | set_target(label: Grams, aim: Grams, upper: Grams) | hoppers | mass
 
 pub fn parse_command(line: [u8]) -> Command? {
   match (try line.utf8()).words().list() {
     ["target"] => :show_target
     ["target", label, aim, upper] =>
       :set_target(try Grams.read(label), try Grams.read(aim), try Grams.read(upper))
+    ["hoppers"] => :hoppers
+    ["mass"] => :mass
     else => none
   }
 }
@@ -15,6 +18,18 @@ pub fn parse_command(line: [u8]) -> Command? {
 pub fn target_line(target: Target) -> Text {
   "target label={target.label} aim={target.aim} upper={target.upper}\n"
 }
+
+// Clients see the hoppers numbered from 1.
+pub fn hopper_lines(ring: Ring) -> Text {
+  var lines = "hoppers count={ring.hoppers.size}\n"
+  for index, hopper in ring.hoppers {
+    lines.add("hopper number={index + 1} phase={hopper.phase.name} reading={hopper.reading()}\n")
+  }
+
+  lines
+}
+
+pub fn mass_line(ring: Ring) -> Text { "mass fed={ring.fed} held={ring.held()}\n" }
 
 expect parse_command("target 500 502.5 520") == :set_target(500, 502.5, 520)
 expect parse_command("target 500 502.55 520") is none

@@ -25,6 +25,8 @@ pub fn handle_connection(edit connection: listener.Connection) {
     reply = match command {
       :show_target => show_target()
       :set_target(label, aim, upper) => set_target(label, aim, upper)
+      :hoppers => shared_state.read(Shared, state => protocol.hopper_lines(state.weigher.ring))
+      :mass => shared_state.read(Shared, state => protocol.mass_line(state.weigher.ring))
     }
 
     connection.send(reply)
@@ -32,13 +34,13 @@ pub fn handle_connection(edit connection: listener.Connection) {
 }
 
 fn show_target() -> Text {
-  target = shared_state.read(Shared, state => state.target) else return "error no_target\n"
+  target = shared_state.read(Shared, state => state.weigher.target) else return "error no_target\n"
   protocol.target_line(target)
 }
 
 fn set_target(label: Grams, aim: Grams, upper: Grams) -> Text {
   target = Target.from_weights(label, aim, upper) else return "error bad_target\n"
-  shared_state.change(Shared, (state, _) => { state.target = target })
+  shared_state.change(Shared, (state, _) => { state.weigher.target = target })
   protocol.target_line(target)
 }
 

@@ -1,0 +1,69 @@
+// One weighing hopper, with its scale and the feeder above it.
+import ./combination { Portion, min_portion }
+import ./kimchi { Flow, Kimchi }
+import ./target { Grams }
+
+const feed_ticks = 6
+
+pub type Phase = empty | feeding | settling | settled
+
+pub type Hopper {
+  pub readonly phase: Phase = :empty,
+  ticks_left: Size = 0,              // of a phase that takes a fixed time
+  pub readonly contents: Grams = 0,  // what's really in it, which the machine can't see
+  pub readonly swing: Grams = 0,     // how far the scale is from where it will come to rest
+  goal: Grams = 0,                   // what the scale should read after the latest feed
+  flow: Flow,
+}
+  claim @contents >= 0
+  claim if @phase is :settled { @swing == 0 }
+
+pub fn Hopper.new(edit kimchi: Kimchi) -> Hopper { Hopper { flow: kimchi.any_flow() } }
+
+// What the scale shows. This is all that the machine knows of the hopper's weight.
+pub fn Hopper.reading(self) -> Grams { @contents + @swing }
+
+pub fn Hopper.offer(self) -> Portion? {
+  claim if result is some(portion) {
+    @phase is :settled and @swing == 0 and portion.weight == @reading()
+  }
+
+  if @phase is not :settled or @reading() < min_portion { return none }
+  Portion { weight: @reading(), waited: 0 }
+}
+
+// Starts the feeder, to bring the reading up to `goal`.
+pub fn Hopper.start_feeding(edit self, goal: Grams) {
+  @phase = :feeding
+  @ticks_left = feed_ticks
+  @goal = goal
+}
+
+// Moves on by one tick, and returns what the feeder dropped in.
+pub fn Hopper.tick(edit self, edit kimchi: Kimchi) -> Grams {
+  claim result >= 0 and @contents == old @contents + result
+
+  if @ticks_left > 0 {
+    @ticks_left -= 1
+    if @ticks_left > 0 { return 0 }
+  }
+
+  match @phase {
+    :empty | :settled => {}
+    :feeding => return @receive_feed(edit kimchi)
+    :settling => {
+      @swing = kimchi.slosh(@swing)
+      if @swing == 0 { @phase = :settled }
+    }
+  }
+
+  0
+}
+
+fn Hopper.receive_feed(edit self, edit kimchi: Kimchi) -> Grams {
+  poured = kimchi.pour(@goal - @reading(), @flow)
+  @phase = :settling
+  @contents += poured
+  @swing = poured.div(4, :up)
+  poured
+}

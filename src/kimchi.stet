@@ -1,0 +1,32 @@
+// How chopped kimchi behaves. All of the simulation's chance is here, and a seed repeats it.
+import random
+import ./target { Grams }
+
+// How readily kimchi moves along a feeder, as a percentage of what the feeder is built for.
+pub type Flow = Int where 60 <= it <= 150
+
+pub type Kimchi { rng: random.Rng }
+
+pub fn Kimchi.new(seed: Int) -> Kimchi { Kimchi { rng: random.new(seed) } }
+
+pub fn Kimchi.any_flow(edit self) -> Flow { @rng.between(70, 140) }
+
+// Returns what comes off a feeder that runs long enough for `nominal`. Now and then it's a clump.
+pub fn Kimchi.pour(edit self, nominal: Grams, flow: Flow) -> Grams {
+  require nominal >= 0
+  claim result >= 0
+
+  percent = if @rng.below(50) == 0 { @rng.between(150, 220) } else { @rng.between(70, 130) }
+  (nominal * flow * percent).div(100 * 100, :up)
+}
+
+// Returns a scale's swing one tick later. It changes sides, and dies away as the brine calms.
+pub fn Kimchi.slosh(edit self, swing: Grams) -> Grams {
+  Grams.units(-swing.units * @rng.between(35, 70) / 100)
+}
+
+test "a swing always dies away" (seed: Int, tenths: i32) {
+  var kimchi = Kimchi(seed), swing = Grams.units(tenths)
+  for _ in 0..70 { swing = kimchi.slosh(swing) }
+  expect swing == 0
+}
