@@ -4,8 +4,11 @@ import ./target { Grams, Target }
 pub const min_portion: Grams = 5
 pub const max_wait = 30
 
-// A weighed portion that's on offer. `waited` counts the jars that were filled without it.
-pub data Portion { weight: Grams, waited: Int } where weight >= min_portion, 0 <= waited <= max_wait
+// How many jars were filled without a portion.
+pub type Wait = Int where 0 <= it <= max_wait
+
+// A weighed portion that's on offer.
+pub data Portion { weight: Grams, waited: Wait } where weight >= min_portion
 
 // Each jar that a portion has waited for makes up for a tenth of a gram's distance from the aim.
 fn Portion.credit(self) -> Grams { Grams.units(@waited) }
@@ -73,6 +76,7 @@ pub fn best(offers: [Portion?], target: Target) -> Combination? {
 
 // Completes a combination from the first `count` hoppers. `total` and `credit` come from the later
 // hoppers that are already in it, which the caller adds to the result's list.
+// allow(deep-input): It goes one level deeper for each hopper, and a ring has at most 24.
 fn search(
   offers: [Portion?],
   count: Size,

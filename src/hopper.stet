@@ -1,11 +1,12 @@
 // One weighing hopper, with its scale and the feeder above it.
-import ./combination { Portion, min_portion }
+import ./combination { Portion, Wait, max_wait, min_portion }
 import ./kimchi { Flow, Kimchi }
 import ./target { Grams }
 
 const feed_ticks = 6
+const discharge_ticks = 4
 
-pub type Phase = empty | feeding | settling | settled
+pub type Phase = empty | feeding | settling | settled | discharging
 
 pub type Hopper {
   pub readonly phase: Phase = :empty,
@@ -13,6 +14,7 @@ pub type Hopper {
   pub readonly contents: Grams = 0,  // what's really in it, which the machine can't see
   pub readonly swing: Grams = 0,     // how far the scale is from where it will come to rest
   goal: Grams = 0,                   // what the scale should read after the latest feed
+  pub readonly waited: Wait = 0,     // how many jars were filled while this portion stayed
   flow: Flow,
 }
   claim @contents >= 0
@@ -29,7 +31,7 @@ pub fn Hopper.offer(self) -> Portion? {
   }
 
   if @phase is not :settled or @reading() < min_portion { return none }
-  Portion { weight: @reading(), waited: 0 }
+  Portion { weight: @reading(), waited: @waited }
 }
 
 // Starts the feeder, to bring the reading up to `goal`.
@@ -37,6 +39,23 @@ pub fn Hopper.start_feeding(edit self, goal: Grams) {
   @phase = :feeding
   @ticks_left = feed_ticks
   @goal = goal
+}
+
+// Opens the gate, and returns what really fell out.
+pub fn Hopper.discharge(edit self) -> Grams {
+  proved require @phase is :settled
+  claim result >= 0 and @contents == old @contents - result
+  claim @phase is :discharging
+
+  @phase = :discharging
+  @ticks_left = discharge_ticks
+  @waited = 0
+  replace(edit @contents, 0)
+}
+
+// Notes that a jar was filled without this hopper's portion.
+pub fn Hopper.pass_over(edit self) {
+  if @contents > 0 and @waited < max_wait { @waited += 1 }
 }
 
 // Moves on by one tick, and returns what the feeder dropped in.
@@ -51,6 +70,7 @@ pub fn Hopper.tick(edit self, edit kimchi: Kimchi) -> Grams {
   match @phase {
     :empty | :settled => {}
     :feeding => return @receive_feed(edit kimchi)
+    :discharging => @phase = :empty
     :settling => {
       @swing = kimchi.slosh(@swing)
       if @swing == 0 { @phase = :settled }

@@ -23,13 +23,16 @@ pub fn target_line(target: Target) -> Text {
 pub fn hopper_lines(ring: Ring) -> Text {
   var lines = "hoppers count={ring.hoppers.size}\n"
   for index, hopper in ring.hoppers {
-    lines.add("hopper number={index + 1} phase={hopper.phase.name} reading={hopper.reading()}\n")
+    lines.add("hopper number={index + 1} phase={hopper.phase.name} reading={hopper.reading()}")
+    lines.add(" waited={hopper.waited}\n")
   }
 
   lines
 }
 
-pub fn mass_line(ring: Ring) -> Text { "mass fed={ring.fed} held={ring.held()}\n" }
+pub fn mass_line(ring: Ring) -> Text {
+  "mass fed={ring.fed} packed={ring.packed} held={ring.held()}\n"
+}
 
 expect parse_command("target 500 502.5 520") == :set_target(500, 502.5, 520)
 expect parse_command("target 500 502.55 520") is none
