@@ -12,6 +12,7 @@ import ./weigher { Weigher }
 data Options is cli.Cli {
   listen: net.Address,        // where clients connect
   hoppers: HopperCount = 14,  // how many hoppers the ring has
+  jar_wait: Duration = 2s,    // how long a jar may wait for a combination before it's missed
   seed: Int = 1,              // picks how the kimchi falls
   speed: Speed = 1,           // how many times faster than real time to run
 }
@@ -20,7 +21,7 @@ data Options is cli.Cli {
 fn main() {
   options = cli.read<Options>("weigher")
   ring = Ring(options.hoppers, Kimchi(options.seed))
-  with Shared = state.new(Weigher(ring)) {
+  with Shared = state.new(Weigher(ring, options.jar_wait)) {
     has_listened = listener.serve(
       options.listen.host,
       options.listen.port,

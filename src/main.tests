@@ -1,16 +1,18 @@
 // These tests run the real main on a simulated network and clock, so a wait takes no time and a
 // race can be repeated.
+import tasks
 import server/scenarios { checkpoint, send_sigterm, wait, write_bytes }
 import ./target { Grams }
 
 // Starts the server, and runs `scenario` against it.
-fn with_server(scenario: fn()) {
-  scenarios.run(main, settings: ["--listen", "127.0.0.1:8090"], scenario)
+fn with_server(flags: [Str] = [], scenario: fn()) {
+  scenarios.run(main, settings: ["--listen", "127.0.0.1:8090"] + flags, scenario)
 }
 
-// Sends text on the named connection, which stays open, and returns what arrives within a second.
+// Sends text on the named connection, which stays open, and returns what arrives within five
+// seconds.
 fn send(connection: Str, text: Str) -> Text {
-  write_bytes(connection, text, 1s).bytes().utf8_lossy()
+  write_bytes(connection, text, 5s).bytes().utf8_lossy()
 }
 
 // Returns the value of `name=value` in a reply.
@@ -43,6 +45,58 @@ test "the hoppers fill once there's a target" with scenarios {
     expect lines[0] == "hoppers count=14" and field(lines[14], "number") == "14"
     expect reply.count("phase=settled") == 14
     expect lines[1..].sum(line => grams(line, "reading")) == grams(send("a", "mass\n"), "fed")
+  })
+}
+
+// Sets a target, and waits for the hoppers to fill.
+fn start_packing() {
+  _ = send("plant", "target 500 505 520\n")
+  wait(3s)
+}
+
+test "a ready jar is filled, and the books show it" with scenarios {
+  with_server(() => {
+    expect send("a", "ready\n") == "error no_target\n"
+    start_packing()
+    hoppers = send("a", "hoppers\n")
+    fill = send("a", "ready\n")
+    expect fill.starts_with("fill jar=1 label=500.0 ")
+
+    chosen =
+      field(fill, "hoppers").split(',').map(number => number.to_int() else panic("bad number"))
+    measured = grams(fill, "measured")
+    expect measured == chosen.sum(number => grams(hoppers.lines()[number], "reading"))
+    expect (measured - 505).abs() < 2 and grams(fill, "giveaway") == measured - 500
+    expect grams(send("a", "mass\n"), "packed") == grams(fill, "actual")
+    expect send("a", "stats\n")
+      .starts_with("stats signaled=1 filled=1 missed=0 waiting=0 giveaway={measured - 500}")
+  })
+}
+
+test "a missed jar is told why" with scenarios {
+  with_server(["--jar-wait", "0s"], () => {
+    _ = send("a", "target 500 505 520\n")
+    expect send("a", "ready\n")
+      == "miss jar=1 label=500.0 reason=too_little_settled settled=0 available=0.0\n"
+  })
+}
+
+test "clients that signal at once each get a jar of their own" with scenarios {
+  with_server(() => {
+    start_packing()
+    replies = simulate(only: [], () => tasks.map_index(3, i => send("client-{i}", "ready\n")))
+    expect replies.map(reply => field(reply, "jar")).sorted() == ["1", "2", "3"]
+    expect replies.sum(reply => grams(reply, "actual")) == grams(send("a", "mass\n"), "packed")
+  })
+}
+
+test "a shutdown lets a waiting jar finish" with scenarios {
+  with_server(() => {
+    _ = send("a", "target 500 505 520\n")
+    expect write_bytes("a", "ready\n", 100ms).bytes().is_empty()
+    since = checkpoint()
+    send_sigterm()
+    expect send("a", "").starts_with("fill jar=1 ") and since.exit_codes() == [0]
   })
 }
 

@@ -1,16 +1,25 @@
 // The lines that clients send and receive. README.md describes them.
 import ./ring { Ring }
 import ./target { Grams, Target }
+import ./weigher { Report, Weigher }
 
-pub type Command = show_target | set_target(label: Grams, aim: Grams, upper: Grams) | hoppers | mass
+pub type Command =
+  | show_target
+  | set_target(label: Grams, aim: Grams, upper: Grams)
+  | ready
+  | hoppers
+  | mass
+  | stats
 
 pub fn parse_command(line: [u8]) -> Command? {
   match (try line.utf8()).words().list() {
     ["target"] => :show_target
     ["target", label, aim, upper] =>
       :set_target(try Grams.read(label), try Grams.read(aim), try Grams.read(upper))
+    ["ready"] => :ready
     ["hoppers"] => :hoppers
     ["mass"] => :mass
+    ["stats"] => :stats
     else => none
   }
 }
@@ -20,10 +29,30 @@ pub fn target_line(target: Target) -> Text {
 }
 
 // Clients see the hoppers numbered from 1.
+fn hopper_number(index: Size) -> Text { "{index + 1}" }
+
+pub fn report_line(report: Report) -> Text {
+  Report { jar, target, outcome } = report
+  match outcome {
+    :filled(fill) => "fill jar={jar} label={target.label} measured={fill.measured}"
+      + " giveaway={weigher.giveaway(fill, target)} actual={fill.actual}"
+      + " hoppers={fill.hoppers.map(hopper_number).join(",")}\n"
+    :missed(miss) => "miss jar={jar} label={target.label} reason={miss.reason.name}"
+      + " settled={miss.settled} available={miss.available}\n"
+  }
+}
+
+pub fn stats_line(machine: Weigher) -> Text {
+  "stats signaled={machine.signaled} filled={machine.filled} missed={machine.missed}"
+    + " waiting={machine.waiting.size} giveaway={machine.giveaway}\n"
+}
+
 pub fn hopper_lines(ring: Ring) -> Text {
   var lines = "hoppers count={ring.hoppers.size}\n"
   for index, hopper in ring.hoppers {
-    lines.add("hopper number={index + 1} phase={hopper.phase.name} reading={hopper.reading()}")
+    lines.add(
+      "hopper number={hopper_number(index)} phase={hopper.phase.name} reading={hopper.reading()}"
+    )
     lines.add(" waited={hopper.waited}\n")
   }
 

@@ -1,17 +1,39 @@
 // The state that all connections share. A change runs on a draft, so if it fails or panics, the
 // state stays as it was and the other connections carry on.
-import shared_state { SharedState }
+import shared_state { Queue, SharedState, Tx, Visitor }
 import tasks
-import ./weigher { Weigher, tick_time }
+import ./weigher { Report, Weigher, tick_time }
+
+const max_reports = 10_000
+
+// Each jar has a key of its own, which is derived from its number.
+pub const jar_finished = tasks.Notify.new()
 
 // How many times faster than real time the machine runs.
 pub type Speed = Int where 1 <= it <= 1000
 
 pub shared port Shared = SharedState<State>
 
-pub data State { weigher: Weigher }
+pub type State {
+  pub weigher: Weigher,
+  reports: Queue<Report> = Queue(),  // for the latest jars, in order
+}
 
-pub fn new(take weigher: Weigher) -> SharedState<State> { shared_state.new(State { weigher }) }
+fn State.visit_tables(edit self, edit visitor: Visitor) { @reports.visit(edit visitor) }
+
+pub fn new(take weigher: Weigher) -> SharedState<State> {
+  shared_state.new(State { weigher }, State.visit_tables)
+}
+
+// Returns none if the jar isn't finished, or if it was finished too long ago.
+pub fn State.report(self, jar: Int) -> Report? { @reports.get(jar - (try @reports.first()).jar) }
+
+fn State.tick(edit self, edit tx: Tx) {
+  report = @weigher.tick() else return
+  tx.wake_all(jar_finished.derive(report.jar))
+  @reports.push_back(report)
+  if @reports.size() > max_reports { @reports.pop_front() }
+}
 
 // Ticks the machine until the server stops. If this computer can't keep up, the machine runs
 // slower.
@@ -21,6 +43,6 @@ pub fn run_machine(speed: Speed) {
     now = Clock.monotonic()
     due = max(due + tick_time / speed, now)
     if tasks.sleep(due - now) is not :woke { return }
-    shared_state.change(Shared, (state, _) => state.weigher.tick())
+    shared_state.change(Shared, (state, tx) => state.tick(edit tx))
   }
 }

@@ -4,7 +4,7 @@ import shared_state
 import tasks
 import server/listener
 import ./protocol
-import ./state { Shared }
+import ./state { Shared, jar_finished }
 import ./target { Grams, Target }
 
 const max_line_size = 256
@@ -25,8 +25,10 @@ pub fn handle_connection(edit connection: listener.Connection) {
     reply = match command {
       :show_target => show_target()
       :set_target(label, aim, upper) => set_target(label, aim, upper)
+      :ready => signal_jar(edit connection)
       :hoppers => shared_state.read(Shared, state => protocol.hopper_lines(state.weigher.ring))
       :mass => shared_state.read(Shared, state => protocol.mass_line(state.weigher.ring))
+      :stats => shared_state.read(Shared, state => protocol.stats_line(state.weigher))
     }
 
     connection.send(reply)
@@ -42,6 +44,23 @@ fn set_target(label: Grams, aim: Grams, upper: Grams) -> Text {
   target = Target.from_weights(label, aim, upper) else return "error bad_target\n"
   shared_state.change(Shared, (state, _) => { state.weigher.target = target })
   protocol.target_line(target)
+}
+
+// Replies when the jar is finished. If the client leaves first, the jar still stays in line.
+fn signal_jar(edit connection: listener.Connection) -> Text {
+  jar = shared_state.change(Shared, (state, _) => state.weigher.signal()) catch refusal {
+    return "error {refusal.name}\n"
+  }
+
+  connection.flush()
+  has_finished = jar_finished.derive(jar).wait_until(forever, () => {
+    shared_state.read(Shared, state => state.weigher.finished() >= jar)
+  })
+
+  if not has_finished { fail listener.EndReason.draining }
+
+  report = shared_state.read(Shared, state => state.report(jar)) else return "error forgotten\n"
+  protocol.report_line(report)
 }
 
 // The listener calls this whenever a connection ends, unless handle_connection returned normally.

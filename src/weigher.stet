@@ -1,14 +1,114 @@
-// The whole machine. It moves only by `tick`, so the same seed and commands give the same run.
-import ./ring { Ring }
-import ./target { Target }
+// The whole machine: a ring of hoppers, and the line of jars below it. It moves only by `tick`, so
+// a seed and the same commands at the same ticks give the same run.
+import ./ring { Fill, Ring }
+import ./target { Grams, Target }
 
 pub const tick_time = 50ms
+const jar_change_ticks = 15  // The conveyor moves at most 80 jars a minute.
+pub const max_waiting_jars = 100
 
-pub type Weigher { pub readonly ring: Ring, pub target: Target? = none }
+pub type MissReason =
+  | too_little_settled  // All the settled portions together weigh less than the label.
+  | no_combination      // They weigh enough, but no choice of them is within the limits.
 
-pub fn Weigher.new(take ring: Ring) -> Weigher { Weigher { ring } }
+pub data Miss { reason: MissReason, settled: Size, available: Grams }
+pub type Outcome = filled(Fill) | missed(Miss)
 
-// The machine stands still until it has a target.
-pub fn Weigher.tick(edit self) {
-  if @target is some(target) { @ring.tick(target) }
+// What became of one ready signal. Jars are numbered from 1, in the order of their signals.
+pub data Report { jar: Int, target: Target, outcome: Outcome }
+
+pub type Refusal = no_target | line_full
+
+pub type Weigher {
+  pub readonly ring: Ring,
+  pub target: Target? = none,  // for the jars that are signaled from now on
+  jar_wait: Duration,  // how long a jar may stand under the chute before it's missed
+  pub readonly waiting: List<Target> = [],  // each waiting jar's target, in order
+  conveyor_ticks: Size = 0,  // until the next jar can be under the chute
+  stood_for: Duration = 0s,  // how long the first jar has been there
+  pub readonly signaled: Size = 0,
+  pub readonly filled: Size = 0,
+  pub readonly missed: Size = 0,
+  pub readonly giveaway: Grams = 0,
+}
+  // Each signal is filled, missed or waiting, and only one of those.
+  claim @signaled == @filled + @missed + @waiting.size
+
+pub fn Weigher.new(take ring: Ring, jar_wait: Duration) -> Weigher { Weigher { ring, jar_wait } }
+
+// The jars up to this number have been filled or missed.
+pub fn Weigher.finished(self) -> Size { @filled + @missed }
+
+// The measured excess over the label.
+pub fn giveaway(fill: Fill, target: Target) -> Grams { fill.measured - target.label }
+
+// Puts a new jar in line, and returns its number.
+pub fn Weigher.signal(edit self) -> Int fails Refusal {
+  claim if succeeds { result == old @signaled + 1 and @signaled == result }
+  claim if fails { identical(self, old self) }
+
+  target = @target else fail Refusal.no_target
+  if @waiting.size >= max_waiting_jars { fail Refusal.line_full }
+  @waiting.push(target)
+  @signaled += 1
+  @signaled
+}
+
+// Moves on by one tick, and returns a report if that finished a jar.
+pub fn Weigher.tick(edit self) -> Report? {
+  claim @signaled == old @signaled
+
+  // A report is for the first jar in line, which then leaves it for good.
+  claim match result {
+    some(report) => report.jar == (old self).finished() + 1
+      and @finished() == report.jar
+      and old @waiting == [report.target] + @waiting
+    none => @finished() == (old self).finished() and @waiting == old @waiting
+  }
+
+  // Nothing is packed except by a fill that's reported, and that's within its own jar's limits.
+  claim if result is some(report) and report.outcome is :filled(fill) {
+    report.target.label <= fill.measured <= report.target.upper
+      and @ring.packed == old @ring.packed + fill.actual
+  } else {
+    @ring.packed == old @ring.packed
+  }
+
+  // The machine stands still until it has a target.
+  target = try (@waiting.first() else @target)
+  @ring.tick(target)
+  if @conveyor_ticks > 0 { @conveyor_ticks -= 1 }
+  if @conveyor_ticks > 0 or @waiting.is_empty() { return none }
+
+  if @ring.fill_jar(target) is some(fill) { return @finish_jar(:filled(fill)) }
+  if @stood_for >= @jar_wait { return @finish_jar(:missed(explain_miss(@ring, target))) }
+  @stood_for += tick_time
+  none
+}
+
+fn Weigher.finish_jar(edit self, take outcome: Outcome) -> Report {
+  require not @waiting.is_empty()
+
+  target = @waiting.remove(0)
+  match outcome {
+    :filled(fill) => {
+      @filled += 1
+      @giveaway += giveaway(fill, target)
+    }
+    :missed(_) => @missed += 1
+  }
+
+  @conveyor_ticks = jar_change_ticks
+  @stood_for = 0s
+  Report { jar: @finished(), target, outcome }
+}
+
+fn explain_miss(ring: Ring, target: Target) -> Miss {
+  weights = ring.offers().filter_map(offer => offer?.weight)
+  available = weights.sum()
+  Miss {
+    reason: if available < target.label { :too_little_settled } else { :no_combination },
+    settled: weights.size,
+    available,
+  }
 }

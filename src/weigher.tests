@@ -1,0 +1,60 @@
+import ./kimchi { Kimchi }
+
+const jar = Target { label: 500, aim: 505, upper: 520 }
+
+fn weigher_for(target: Target, seed: Int = 1, jar_wait: Duration = 2s) -> Weigher {
+  var weigher = Weigher(Ring(14, Kimchi(seed)), jar_wait)
+  weigher.target = target
+  weigher
+}
+
+fn Weigher.run_for(edit self, time: Duration) -> List<Report> {
+  var reports = List<Report>()
+  for _ in 0..time.ms() / tick_time.ms() {
+    if @tick() is some(report) { reports.push(report) }
+  }
+
+  reports
+}
+
+test "nothing is released without a signal, and one jar with one" (seed: Int) {
+  var weigher = weigher_for(jar, seed)
+  expect weigher.run_for(5s).is_empty() and weigher.ring.packed == 0
+  expect weigher.signal() == 1
+  [Report { jar: 1, outcome: :filled(fill), .. }] = weigher.run_for(10s) else panic("not one fill")
+  expect weigher.ring.packed == fill.actual and weigher.giveaway == fill.measured - 500
+}
+
+test "a jar keeps the target that it was signaled with" {
+  var weigher = weigher_for(jar)
+  _ = weigher.signal()
+  weigher.target = Target { label: 250, aim: 250, upper: 260 }
+  [Report { target, outcome: :filled(fill), .. }] = weigher.run_for(5s) else panic("not one fill")
+  expect target == jar and fill.measured >= 500
+}
+
+test "a jar that can't wait for the scales is missed" {
+  var weigher = weigher_for(jar, jar_wait: 100ms)
+  _ = weigher.signal()
+  expect weigher.run_for(100ms).is_empty()
+  miss = Miss { reason: :too_little_settled, settled: 0, available: 0 }
+  expect weigher.run_for(50ms) == [Report { jar: 1, target: jar, outcome: :missed(miss) }]
+  expect weigher.run_for(5s).is_empty() and weigher.ring.packed == 0
+}
+
+test "a jar is missed if there's enough kimchi but nothing fits" {
+  var weigher = weigher_for(jar, jar_wait: 0s)
+  _ = weigher.run_for(3s)
+  weigher.target = Target { label: 300, aim: 300, upper: 300 }
+  _ = weigher.signal()
+  [Report { outcome: :missed(miss), .. }] = weigher.run_for(50ms) else panic("not one miss")
+  expect miss.reason == :no_combination and miss.available >= 300
+}
+
+test "the line has a limit, and moves at 80 jars a minute" {
+  var weigher = weigher_for(jar)
+  _ = weigher.run_for(3s)
+  for number in 1..=max_waiting_jars { expect weigher.signal() == number }
+  expect weigher.signal() fails :line_full
+  expect weigher.run_for(3s).map(report => report.jar) == [1, 2, 3, 4]
+}
