@@ -1,7 +1,7 @@
 // These tests run the real main on a simulated network and clock, so a wait takes no time and a
 // race can be repeated.
 import tasks
-import server/scenarios { checkpoint, send_sigterm, wait, write_bytes }
+import server/scenarios { checkpoint, close, send_sigterm, wait, write_bytes }
 import ./target { Grams }
 
 // Starts the server, and runs `scenario` against it.
@@ -87,6 +87,31 @@ test "clients that signal at once each get a jar of their own" with scenarios {
     replies = simulate(only: [], () => tasks.map_index(3, i => send("client-{i}", "ready\n")))
     expect replies.map(reply => field(reply, "jar")).sorted() == ["1", "2", "3"]
     expect replies.sum(reply => grams(reply, "actual")) == grams(send("a", "mass\n"), "packed")
+  })
+}
+
+test "clients that signal the same jar at once share one fill" with scenarios {
+  with_server(() => {
+    start_packing()
+    replies = simulate(only: [], () => tasks.map_index(3, i => send("client-{i}", "ready 1\n")))
+    expect replies[0].starts_with("fill jar=1 ") and replies.all(reply => reply == replies[0])
+    wait(5s)
+    expect grams(send("a", "mass\n"), "packed") == grams(replies[0], "actual")
+  })
+}
+
+test "a client that lost its reply can ask again, and gets no second fill" with scenarios {
+  with_server(() => {
+    _ = send("a", "target 500 505 520\n")
+    expect write_bytes("a", "ready 1\n", 100ms).bytes().is_empty()
+    close("a")
+    wait(each(0s, 10s))
+
+    fill = send("a", "ready 1\n")
+    expect fill.starts_with("fill jar=1 ") and send("a", "ready 1\n") == fill
+    expect send("a", "ready 3\n") == "error out_of_order\n"
+    expect send("a", "stats\n").starts_with("stats signaled=1 filled=1 missed=0 waiting=0 ")
+    expect send("a", "ready 2\n").starts_with("fill jar=2 ")
   })
 }
 

@@ -1,12 +1,12 @@
 // The lines that clients send and receive. README.md describes them.
 import ./ring { Ring }
 import ./target { Grams, Target }
-import ./weigher { Report, Weigher }
+import ./weigher { JarNumber, Report, Weigher }
 
 pub type Command =
   | show_target
   | set_target(label: Grams, aim: Grams, upper: Grams)
-  | ready
+  | ready(JarNumber?)
   | hoppers
   | mass
   | stats
@@ -16,7 +16,8 @@ pub fn parse_command(line: [u8]) -> Command? {
     ["target"] => :show_target
     ["target", label, aim, upper] =>
       :set_target(try Grams.read(label), try Grams.read(aim), try Grams.read(upper))
-    ["ready"] => :ready
+    ["ready"] => :ready(none)
+    ["ready", jar] => :ready(try JarNumber.of(try jar.to_int()))
     ["hoppers"] => :hoppers
     ["mass"] => :mass
     ["stats"] => :stats
@@ -66,5 +67,8 @@ pub fn mass_line(ring: Ring) -> Text {
 expect parse_command("target 500 502.5 520") == :set_target(500, 502.5, 520)
 expect parse_command("target 500 502.55 520") is none
 expect parse_command("target 500 505") is none
+expect parse_command("ready 7") == :ready(7)
+expect parse_command("ready 0") is none
+expect parse_command("ready seven") is none
 expect parse_command("") is none
 expect parse_command([0xff]) is none

@@ -6,6 +6,7 @@ import server/listener
 import ./protocol
 import ./state { Shared, jar_finished }
 import ./target { Grams, Target }
+import ./weigher { JarNumber }
 
 const max_line_size = 256
 
@@ -25,7 +26,7 @@ pub fn handle_connection(edit connection: listener.Connection) {
     reply = match command {
       :show_target => show_target()
       :set_target(label, aim, upper) => set_target(label, aim, upper)
-      :ready => signal_jar(edit connection)
+      :ready(number) => signal_jar(edit connection, number)
       :hoppers => shared_state.read(Shared, state => protocol.hopper_lines(state.weigher.ring))
       :mass => shared_state.read(Shared, state => protocol.mass_line(state.weigher.ring))
       :stats => shared_state.read(Shared, state => protocol.stats_line(state.weigher))
@@ -47,8 +48,8 @@ fn set_target(label: Grams, aim: Grams, upper: Grams) -> Text {
 }
 
 // Replies when the jar is finished. If the client leaves first, the jar still stays in line.
-fn signal_jar(edit connection: listener.Connection) -> Text {
-  jar = shared_state.change(Shared, (state, _) => state.weigher.signal()) catch refusal {
+fn signal_jar(edit connection: listener.Connection, number: JarNumber?) -> Text {
+  jar = shared_state.change(Shared, (state, _) => state.weigher.signal(number)) catch refusal {
     return "error {refusal.name}\n"
   }
 

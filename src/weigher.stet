@@ -14,10 +14,13 @@ pub type MissReason =
 pub data Miss { reason: MissReason, settled: Size, available: Grams }
 pub type Outcome = filled(Fill) | missed(Miss)
 
-// What became of one ready signal. Jars are numbered from 1, in the order of their signals.
+// Jars are numbered in the order of their signals.
+pub type JarNumber = Int where it >= 1
+
+// What became of one ready signal.
 pub data Report { jar: Int, target: Target, outcome: Outcome }
 
-pub type Refusal = no_target | line_full
+pub type Refusal = no_target | line_full | out_of_order
 
 pub type Weigher {
   pub readonly ring: Ring,
@@ -42,10 +45,25 @@ pub fn Weigher.finished(self) -> Size { @filled + @missed }
 // The measured excess over the label.
 pub fn giveaway(fill: Fill, target: Target) -> Grams { fill.measured - target.label }
 
-// Puts a new jar in line, and returns its number.
-pub fn Weigher.signal(edit self) -> Int fails Refusal {
-  claim if succeeds { result == old @signaled + 1 and @signaled == result }
-  claim if fails { identical(self, old self) }
+// Puts the next jar in line, and returns its number. If the client gives a `number` that was
+// already signaled, that's a repeat, and it changes nothing.
+pub fn Weigher.signal(edit self, number: JarNumber? = none) -> Int fails Refusal {
+  claim identical(@ring, old @ring) and @finished() == (old self).finished()
+  claim if number is some(jar) and succeeds { result == jar }
+  claim if number is some(jar) and jar <= old @signaled {
+    succeeds and identical(self, old self)
+  } else if succeeds {
+    result == old @signaled + 1
+      and old @target is some(target)
+      and @waiting == old @waiting + [target]
+  } else {
+    identical(self, old self)
+  }
+
+  if number is some(jar) {
+    if jar <= @signaled { return jar }
+    if jar > @signaled + 1 { fail Refusal.out_of_order }
+  }
 
   target = @target else fail Refusal.no_target
   if @waiting.size >= max_waiting_jars { fail Refusal.line_full }

@@ -56,5 +56,6 @@ test "the line has a limit, and moves at 80 jars a minute" {
   _ = weigher.run_for(3s)
   for number in 1..=max_waiting_jars { expect weigher.signal() == number }
   expect weigher.signal() fails :line_full
+  expect weigher.signal(max_waiting_jars) == max_waiting_jars  // A repeat needs no room.
   expect weigher.run_for(3s).map(report => report.jar) == [1, 2, 3, 4]
 }
