@@ -1,6 +1,7 @@
 // One weighing hopper, with its scale and the feeder above it.
 import ./combination { Portion, Wait, max_wait, min_portion }
-import ./kimchi { Flow, Kimchi }
+import ./feeder { Feeder }
+import ./kimchi { Kimchi }
 import ./target { Grams }
 
 const feed_ticks = 6
@@ -15,12 +16,12 @@ pub type Hopper {
   pub readonly swing: Grams = 0,     // how far the scale is from where it will come to rest
   goal: Grams = 0,                   // what the scale should read after the latest feed
   pub readonly waited: Wait = 0,     // how many jars were filled while this portion stayed
-  flow: Flow,
+  pub readonly feeder: Feeder,
 }
   claim @contents >= 0
   claim if @phase is :settled { @swing == 0 }
 
-pub fn Hopper.new(edit kimchi: Kimchi) -> Hopper { Hopper { flow: kimchi.any_flow() } }
+pub fn Hopper.new(edit kimchi: Kimchi) -> Hopper { Hopper { feeder: Feeder(edit kimchi) } }
 
 // What the scale shows. This is all that the machine knows of the hopper's weight.
 pub fn Hopper.reading(self) -> Grams { @contents + @swing }
@@ -73,7 +74,10 @@ pub fn Hopper.tick(edit self, edit kimchi: Kimchi) -> Grams {
     :discharging => @phase = :empty
     :settling => {
       @swing = kimchi.slosh(@swing)
-      if @swing == 0 { @phase = :settled }
+      if @swing == 0 {
+        @phase = :settled
+        @feeder.tune(@goal, @reading())
+      }
     }
   }
 
@@ -81,7 +85,7 @@ pub fn Hopper.tick(edit self, edit kimchi: Kimchi) -> Grams {
 }
 
 fn Hopper.receive_feed(edit self, edit kimchi: Kimchi) -> Grams {
-  poured = kimchi.pour(@goal - @reading(), @flow)
+  poured = @feeder.run(@goal - @reading(), edit kimchi)
   @phase = :settling
   @contents += poured
   @swing = poured.div(4, :up)

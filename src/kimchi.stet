@@ -2,14 +2,22 @@
 import random
 import ./target { Grams }
 
+const min_flow = 60
+const max_flow = 150
+
 // How readily kimchi moves along a feeder, as a percentage of what the feeder is built for.
-pub type Flow = Int where 60 <= it <= 150
+pub type Flow = Int where min_flow <= it <= max_flow
 
 pub type Kimchi { rng: random.Rng }
 
 pub fn Kimchi.new(seed: Int) -> Kimchi { Kimchi { rng: random.new(seed) } }
 
 pub fn Kimchi.any_flow(edit self) -> Flow { @rng.between(70, 140) }
+
+// The flow wanders as the kimchi on a pan gets wetter or drier.
+pub fn Kimchi.drift(edit self, flow: Flow) -> Flow {
+  (flow + @rng.between(-2, 2)).clamp(min_flow, max_flow)
+}
 
 // Returns what comes off a feeder that runs long enough for `nominal`. Now and then it's a clump.
 pub fn Kimchi.pour(edit self, nominal: Grams, flow: Flow) -> Grams {

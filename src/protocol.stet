@@ -54,7 +54,7 @@ pub fn hopper_lines(ring: Ring) -> Text {
     lines.add(
       "hopper number={hopper_number(index)} phase={hopper.phase.name} reading={hopper.reading()}"
     )
-    lines.add(" waited={hopper.waited}\n")
+    lines.add(" waited={hopper.waited} drive={hopper.feeder.drive_percent()}\n")
   }
 
   lines
