@@ -35,7 +35,7 @@ test "clients share the target, and a bad one changes nothing" with scenarios {
 test "the hoppers fill once there's a target" with scenarios {
   with_server(() => {
     wait(2s)
-    expect send("a", "mass\n") == "mass fed=0.0 packed=0.0 held=0.0\n"
+    expect send("a", "mass\n") == "mass fed=0.0 packed=0.0 reworked=0.0 held=0.0\n"
     _ = send("a", "target 500 505 520\n")
     expect send("a", "hoppers\n").count("phase=feeding") == 14
 
@@ -44,7 +44,9 @@ test "the hoppers fill once there's a target" with scenarios {
     lines = reply.lines()
     expect lines[0] == "hoppers count=14" and field(lines[14], "number") == "14"
     expect reply.count("phase=settled") == 14
-    expect lines[1..].sum(line => grams(line, "reading")) == grams(send("a", "mass\n"), "fed")
+    mass = send("a", "mass\n")
+    expect lines[1..].sum(line => grams(line, "reading"))
+      == grams(mass, "fed") - grams(mass, "reworked")
   })
 }
 

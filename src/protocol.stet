@@ -61,7 +61,7 @@ pub fn hopper_lines(ring: Ring) -> Text {
 }
 
 pub fn mass_line(ring: Ring) -> Text {
-  "mass fed={ring.fed} packed={ring.packed} held={ring.held()}\n"
+  "mass fed={ring.fed} packed={ring.packed} reworked={ring.reworked} held={ring.held()}\n"
 }
 
 expect parse_command("target 500 502.5 520") == :set_target(500, 502.5, 520)

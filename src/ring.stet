@@ -1,5 +1,5 @@
 // The ring of hoppers, and the books that account for all the kimchi that goes through it.
-import ./combination { Portion }
+import ./combination { Portion, max_wait }
 import ./hopper { Hopper }
 import ./kimchi { Kimchi }
 import ./target { Grams, Target }
@@ -14,9 +14,11 @@ pub type Ring {
   kimchi: Kimchi,
   pub readonly fed: Grams = 0,
   pub readonly packed: Grams = 0,
+  pub readonly reworked: Grams = 0,  // dropped into the rework bin
 }
   // Every gram that was fed is accounted for.
-  claim @fed.units == @packed.units + @hoppers.sum(hopper => hopper.contents.units)
+  claim @fed.units
+    == @packed.units + @reworked.units + @hoppers.sum(hopper => hopper.contents.units)
 
 pub data Fill {
   hoppers: List<Size>,
@@ -83,10 +85,52 @@ pub fn Ring.fill_jar(edit self, target: Target) -> Fill? {
 
 fn ideal_portion(target: Target) -> Grams { target.aim.div(portions_per_jar, :half_even) }
 
-// Moves every hopper on by one tick, and feeds the empty ones with portions that suit `target`.
-pub fn Ring.tick(edit self, target: Target) {
-  for edit hopper in @hoppers {
-    @fed += hopper.tick(edit @kimchi)
-    if hopper.phase is :empty { hopper.start_feeding(ideal_portion(target)) }
+// Feeders aim for different sizes. If all portions were alike, the totals of three, four and five
+// would bunch up with gaps between them, and a few heavy ones could put the aim in a gap.
+const goal_percents = [70, 100, 130, 85, 115]
+
+fn feed_goal(ideal: Grams, index: Size) -> Grams {
+  (ideal * goal_percents[index % goal_percents.size]).div(100, :half_even)
+}
+
+type Care = leave | feed | reject
+
+fn care_for(hopper: Hopper, ideal: Grams) -> Care {
+  match hopper.phase {
+    :empty => :feed
+    :settled if hopper.reading() > ideal * 2 or hopper.waited == max_wait => :reject
+    :settled if hopper.reading() * 5 < ideal * 2 => :feed
+    :settled | :feeding | :settling | :discharging => :leave
   }
+}
+
+// Moves every hopper on by one tick, and keeps them supplied with portions that suit `target`.
+pub fn Ring.tick(edit self, target: Target) {
+  ideal = ideal_portion(target)
+  for index, edit hopper in @hoppers {
+    @fed += hopper.tick(edit @kimchi)
+    match care_for(hopper, ideal) {
+      :leave => {}
+      :feed => hopper.start_feeding(feed_goal(ideal, index))
+      :reject => @reworked += hopper.discharge()
+    }
+  }
+}
+
+// Call this when nothing fits. If every hopper has settled, waiting won't help: three portions may
+// all be too light, and four too heavy. So this gathers the oldest portions that stay under the
+// aim, and tops up the lightest of them by what they lack.
+pub fn Ring.break_jam(edit self, target: Target) {
+  if not @hoppers.all(hopper => hopper.phase is :settled) { return }
+
+  var gathered = List<Size>(), lacking = target.aim
+  for index in List.filled_by(@hoppers.size, i => i).sorted_by(i => -@hoppers[i].waited) {
+    if @hoppers[index].reading() < lacking {
+      gathered.push(index)
+      lacking -= @hoppers[index].reading()
+    }
+  }
+
+  lightest = gathered.min_by(index => @hoppers[index].reading()) else return
+  @hoppers[lightest].start_feeding(@hoppers[lightest].reading() + lacking)
 }

@@ -99,7 +99,9 @@ pub fn Weigher.tick(edit self) -> Report? {
   if @conveyor_ticks > 0 or @waiting.is_empty() { return none }
 
   if @ring.fill_jar(target) is some(fill) { return @finish_jar(:filled(fill)) }
-  if @stood_for >= @jar_wait { return @finish_jar(:missed(explain_miss(@ring, target))) }
+  miss = explain_miss(@ring, target)
+  @ring.break_jam(target)
+  if @stood_for >= @jar_wait { return @finish_jar(:missed(miss)) }
   @stood_for += tick_time
   none
 }

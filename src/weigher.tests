@@ -59,3 +59,32 @@ test "the line has a limit, and moves at 80 jars a minute" {
   expect weigher.signal(max_waiting_jars) == max_waiting_jars  // A repeat needs no room.
   expect weigher.run_for(3s).map(report => report.jar) == [1, 2, 3, 4]
 }
+
+// Signals each jar as soon as the one before it is finished.
+fn Weigher.pack(edit self, jars: Size) -> List<Fill> {
+  var fills = List<Fill>()
+  for _ in 0..jars {
+    _ = @signal()
+    while not @waiting.is_empty() {
+      if @tick()?.outcome is some(:filled(fill)) { fills.push(fill) }
+    }
+  }
+
+  fills
+}
+
+test "at full speed, nearly every jar is filled, close to the aim and with little rework" (
+  seed: Int,
+) {
+  var weigher = weigher_for(jar, seed)
+  fills = weigher.pack(300)
+  expect fills.size >= 297
+  expect fills.sum(fill => (fill.measured - jar.aim).abs()).div(fills.size, :up) <= 1
+  expect weigher.ring.reworked * 20 < weigher.ring.packed
+}
+
+test "even a small ring with narrow limits never jams for good" (seed: Int) {
+  var weigher = Weigher(Ring(8, Kimchi(seed)), jar_wait: 2m)
+  weigher.target = Target { label: 500, aim: 501, upper: 502 }
+  expect weigher.pack(50).size == 50
+}
