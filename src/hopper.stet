@@ -6,25 +6,34 @@ import ./target { Grams }
 
 const feed_ticks = 6
 const discharge_ticks = 4
+const zero_ticks = 12
+const drops_between_zeros = 6
 
-pub type Phase = empty | feeding | settling | settled | discharging
+pub type Phase = empty | feeding | settling | settled | discharging | zeroing
 
 pub type Hopper {
   pub readonly phase: Phase = :empty,
   ticks_left: Size = 0,              // of a phase that takes a fixed time
-  pub readonly contents: Grams = 0,  // what's really in it, which the machine can't see
-  pub readonly swing: Grams = 0,     // how far the scale is from where it will come to rest
-  goal: Grams = 0,                   // what the scale should read after the latest feed
-  pub readonly waited: Wait = 0,     // how many jars were filled while this portion stayed
+  pub readonly contents: Grams = 0,  // what's loose in it, which the machine can't see
+  pub readonly residue: Grams = 0,   // what's stuck to its walls, which it can't see either
+  // what the scale takes off, which was the residue when it was last zeroed
+  pub readonly tare: Grams = 0,
+  pub readonly drops: Size = 0,   // since it was last zeroed
+  pub readonly swing: Grams = 0,  // how far the scale is from where it will come to rest
+  goal: Grams = 0,                // what the scale should read after the latest feed
+  pub readonly waited: Wait = 0,  // how many jars were filled while this portion stayed
   pub readonly feeder: Feeder,
 }
-  claim @contents >= 0
-  claim if @phase is :settled { @swing == 0 }
+  claim @contents >= 0 and @residue >= 0
+  claim if @phase is not :settling { @swing == 0 }
+  claim if @phase is :feeding { @goal > @contents + @residue - @tare }
 
 pub fn Hopper.new(edit kimchi: Kimchi) -> Hopper { Hopper { feeder: Feeder(edit kimchi) } }
 
+pub fn Hopper.load(self) -> Grams { @contents + @residue }
+
 // What the scale shows. This is all that the machine knows of the hopper's weight.
-pub fn Hopper.reading(self) -> Grams { @contents + @swing }
+pub fn Hopper.reading(self) -> Grams { @load() - @tare + @swing }
 
 pub fn Hopper.offer(self) -> Portion? {
   claim if result is some(portion) {
@@ -37,21 +46,37 @@ pub fn Hopper.offer(self) -> Portion? {
 
 // Starts the feeder, to bring the reading up to `goal`.
 pub fn Hopper.start_feeding(edit self, goal: Grams) {
+  proved require @phase is :empty | :settled and goal > @reading()
+
   @phase = :feeding
   @ticks_left = feed_ticks
   @goal = goal
 }
 
 // Opens the gate, and returns what really fell out.
-pub fn Hopper.discharge(edit self) -> Grams {
+pub fn Hopper.discharge(edit self, edit kimchi: Kimchi) -> Grams {
   proved require @phase is :settled
-  claim result >= 0 and @contents == old @contents - result
+  claim result >= 0 and @load() == (old self).load() - result
   claim @phase is :discharging
 
   @phase = :discharging
   @ticks_left = discharge_ticks
   @waited = 0
-  replace(edit @contents, 0)
+  @drops += 1
+  load = @load()
+  @residue = kimchi.cling(@contents, @residue)
+  @contents = 0
+  load - @residue
+}
+
+pub fn Hopper.is_due_for_zero(self) -> Bool { @phase is :empty and @drops >= drops_between_zeros }
+
+// Leaves the hopper empty for a while, so that its scale can take the residue as its new zero.
+pub fn Hopper.start_zeroing(edit self) {
+  proved require @phase is :empty
+
+  @phase = :zeroing
+  @ticks_left = zero_ticks
 }
 
 // Notes that a jar was filled without this hopper's portion.
@@ -61,7 +86,7 @@ pub fn Hopper.pass_over(edit self) {
 
 // Moves on by one tick, and returns what the feeder dropped in.
 pub fn Hopper.tick(edit self, edit kimchi: Kimchi) -> Grams {
-  claim result >= 0 and @contents == old @contents + result
+  claim result >= 0 and @load() == (old self).load() + result
 
   if @ticks_left > 0 {
     @ticks_left -= 1
@@ -72,6 +97,11 @@ pub fn Hopper.tick(edit self, edit kimchi: Kimchi) -> Grams {
     :empty | :settled => {}
     :feeding => return @receive_feed(edit kimchi)
     :discharging => @phase = :empty
+    :zeroing => {
+      @phase = :empty
+      @tare = @load()
+      @drops = 0
+    }
     :settling => {
       @swing = kimchi.slosh(@swing)
       if @swing == 0 {

@@ -8,9 +8,15 @@ const max_flow = 150
 // How readily kimchi moves along a feeder, as a percentage of what the feeder is built for.
 pub type Flow = Int where min_flow <= it <= max_flow
 
-pub type Kimchi { rng: random.Rng }
+// Each step leaves about 0.05% of a portion on its hopper's walls.
+pub type Stickiness = Int where 0 <= it <= 100
+pub const usual_stickiness: Stickiness = 3
 
-pub fn Kimchi.new(seed: Int) -> Kimchi { Kimchi { rng: random.new(seed) } }
+pub type Kimchi { rng: random.Rng, stickiness: Stickiness }
+
+pub fn Kimchi.new(seed: Int, stickiness: Stickiness = usual_stickiness) -> Kimchi {
+  Kimchi { rng: random.new(seed), stickiness }
+}
 
 pub fn Kimchi.any_flow(edit self) -> Flow { @rng.between(70, 140) }
 
@@ -31,6 +37,18 @@ pub fn Kimchi.pour(edit self, nominal: Grams, flow: Flow) -> Grams {
 // Returns a scale's swing one tick later. It changes sides, and dies away as the brine calms.
 pub fn Kimchi.slosh(edit self, swing: Grams) -> Grams {
   Grams.units(-swing.units * @rng.between(35, 70) / 100)
+}
+
+// Returns what's on a hopper's walls after `portion` has dropped out of it. A little of the portion
+// stays behind, and now and then half of the old residue lets go.
+pub fn Kimchi.cling(edit self, portion: Grams, residue: Grams) -> Grams {
+  require portion >= 0, residue >= 0
+  claim 0 <= result <= portion + residue
+
+  // This rounds at random, or nothing would ever stick from a small portion.
+  thousandths = @rng.between(0, portion.units * @stickiness)
+  stuck = Grams.units((thousandths + @rng.below(1000)) / 1000)
+  stuck + if @rng.below(12) == 0 { residue.div(2, :down) } else { residue }
 }
 
 test "a swing always dies away" (seed: Int, tenths: i32) {

@@ -3,24 +3,25 @@ import cli
 import net
 import tasks
 import server/listener
-import ./kimchi { Kimchi }
+import ./kimchi { Kimchi, Stickiness, usual_stickiness }
 import ./ring { HopperCount, Ring }
 import ./state { Shared, Speed }
 import ./talk
 import ./weigher { Weigher }
 
 data Options is cli.Cli {
-  listen: net.Address,        // where clients connect
+  listen: net.Address,  // where clients connect
   hoppers: HopperCount = 14,  // how many hoppers the ring has
-  jar_wait: Duration = 2s,    // how long a jar may wait for a combination before it's missed
-  seed: Int = 1,              // picks how the kimchi falls
-  speed: Speed = 1,           // how many times faster than real time to run
+  jar_wait: Duration = 2s,  // how long a jar may wait for a combination before it's missed
+  stickiness: Stickiness = usual_stickiness,  // how much clings to the hoppers, where 0 is nothing
+  seed: Int = 1,  // picks how the kimchi falls
+  speed: Speed = 1,  // how many times faster than real time to run
 }
 
 // The exit code is 2 for a bad option, and 1 for any other failure.
 fn main() {
   options = cli.read<Options>("weigher")
-  ring = Ring(options.hoppers, Kimchi(options.seed))
+  ring = Ring(options.hoppers, Kimchi(options.seed, options.stickiness))
   with Shared = state.new(Weigher(ring, options.jar_wait)) {
     has_listened = listener.serve(
       options.listen.host,

@@ -35,7 +35,7 @@ test "clients share the target, and a bad one changes nothing" with scenarios {
 test "the hoppers fill once there's a target" with scenarios {
   with_server(() => {
     wait(2s)
-    expect send("a", "mass\n") == "mass fed=0.0 packed=0.0 reworked=0.0 held=0.0\n"
+    expect send("a", "mass\n") == "mass fed=0.0 packed=0.0 reworked=0.0 held=0.0 stuck=0.0\n"
     _ = send("a", "target 500 505 520\n")
     expect send("a", "hoppers\n").count("phase=feeding") == 14
 

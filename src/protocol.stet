@@ -45,7 +45,7 @@ pub fn report_line(report: Report) -> Text {
 
 pub fn stats_line(machine: Weigher) -> Text {
   "stats signaled={machine.signaled} filled={machine.filled} missed={machine.missed}"
-    + " waiting={machine.waiting.size} giveaway={machine.giveaway}\n"
+    + " waiting={machine.waiting.size} giveaway={machine.giveaway} short={machine.short}\n"
 }
 
 pub fn hopper_lines(ring: Ring) -> Text {
@@ -54,14 +54,16 @@ pub fn hopper_lines(ring: Ring) -> Text {
     lines.add(
       "hopper number={hopper_number(index)} phase={hopper.phase.name} reading={hopper.reading()}"
     )
-    lines.add(" waited={hopper.waited} drive={hopper.feeder.drive_percent()}\n")
+    lines.add(" waited={hopper.waited} drive={hopper.feeder.drive_percent()}")
+    lines.add(" tare={hopper.tare} residue={hopper.residue}\n")
   }
 
   lines
 }
 
 pub fn mass_line(ring: Ring) -> Text {
-  "mass fed={ring.fed} packed={ring.packed} reworked={ring.reworked} held={ring.held()}\n"
+  "mass fed={ring.fed} packed={ring.packed} reworked={ring.reworked}"
+    + " held={ring.held()} stuck={ring.stuck()}\n"
 }
 
 expect parse_command("target 500 502.5 520") == :set_target(500, 502.5, 520)

@@ -18,7 +18,9 @@ pub type Ring {
 }
   // Every gram that was fed is accounted for.
   claim @fed.units
-    == @packed.units + @reworked.units + @hoppers.sum(hopper => hopper.contents.units)
+    == @packed.units
+      + @reworked.units
+      + @hoppers.sum(hopper => hopper.contents.units + hopper.residue.units)
 
 pub data Fill {
   hoppers: List<Size>,
@@ -34,6 +36,9 @@ pub fn Ring.new(size: HopperCount, take kimchi: Kimchi) -> Ring {
 
 // What's loose in the hoppers.
 pub fn Ring.held(self) -> Grams { @hoppers.sum(hopper => hopper.contents) }
+
+// What's stuck to their walls.
+pub fn Ring.stuck(self) -> Grams { @hoppers.sum(hopper => hopper.residue) }
 
 pub fn Ring.offers(self) -> List<Portion?> { @hoppers.map(hopper => hopper.offer()) }
 
@@ -55,7 +60,7 @@ pub fn Ring.fill_jar(edit self, target: Target) -> Fill? {
       if fill.hoppers.has(index) {
         hopper.phase is :settled and hopper.swing == 0 and @hoppers[index].phase is :discharging
       } else {
-        @hoppers[index].contents == hopper.contents
+        @hoppers[index].load() == hopper.load()
       }
     }
   }
@@ -73,7 +78,7 @@ pub fn Ring.fill_jar(edit self, target: Target) -> Fill? {
   var actual: Grams = 0
   for index in 0..@hoppers.size {
     if chosen.hoppers.has(index) {
-      actual += @hoppers[index].discharge()
+      actual += @hoppers[index].discharge(edit @kimchi)
     } else {
       @hoppers[index].pass_over()
     }
@@ -93,26 +98,36 @@ fn feed_goal(ideal: Grams, index: Size) -> Grams {
   (ideal * goal_percents[index % goal_percents.size]).div(100, :half_even)
 }
 
-type Care = leave | feed | reject
+type Care = leave | feed | reject | zero
 
-fn care_for(hopper: Hopper, ideal: Grams) -> Care {
+fn care_for(hopper: Hopper, ideal: Grams, may_zero: Bool) -> Care {
   match hopper.phase {
+    // A scale that's far off can't wait its turn. That happens after a change to much smaller jars.
+    :empty if hopper.reading().abs() * 10 > ideal => :zero
+    :empty if may_zero and hopper.is_due_for_zero() => :zero
     :empty => :feed
     :settled if hopper.reading() > ideal * 2 or hopper.waited == max_wait => :reject
     :settled if hopper.reading() * 5 < ideal * 2 => :feed
-    :settled | :feeding | :settling | :discharging => :leave
+    :settled | :feeding | :settling | :discharging | :zeroing => :leave
   }
 }
 
 // Moves every hopper on by one tick, and keeps them supplied with portions that suit `target`.
 pub fn Ring.tick(edit self, target: Target) {
   ideal = ideal_portion(target)
+
+  // Routine zeroing takes one hopper at a time, so that the rest still have combinations to offer.
+  var may_zero = not @hoppers.any(hopper => hopper.phase is :zeroing)
   for index, edit hopper in @hoppers {
     @fed += hopper.tick(edit @kimchi)
-    match care_for(hopper, ideal) {
+    match care_for(hopper, ideal, may_zero) {
       :leave => {}
       :feed => hopper.start_feeding(feed_goal(ideal, index))
-      :reject => @reworked += hopper.discharge()
+      :zero => {
+        hopper.start_zeroing()
+        may_zero = false
+      }
+      :reject => @reworked += hopper.discharge(edit @kimchi)
     }
   }
 }

@@ -20,7 +20,7 @@ test "every hopper gets an uneven portion" (seed: Int) {
   ring = loaded_ring(seed)
   expect ring.hoppers.all(hopper => hopper.phase is :settled)
   expect Set.of(ring.hoppers.map(hopper => hopper.reading().units)).size > 7
-  expect ring.fed == ring.reworked + ring.held()
+  expect ring.fed == ring.reworked + ring.held() + ring.stuck()
 }
 
 test "a fill empties the chosen hoppers, and the others grow older" (seed: Int) {
@@ -28,7 +28,8 @@ test "a fill empties the chosen hoppers, and the others grow older" (seed: Int) 
   before = ring.hoppers
   fill = ring.fill_jar(jar) else panic("nothing fits")
   expect fill.measured == fill.hoppers.sum(index => before[index].reading())
-  expect ring.packed == fill.actual and ring.fed == ring.packed + ring.reworked + ring.held()
+  expect ring.packed == fill.actual
+    and ring.fed == ring.packed + ring.reworked + ring.held() + ring.stuck()
   for index, hopper in ring.hoppers {
     if fill.hoppers.has(index) {
       expect hopper.contents == 0 and hopper.waited == 0
@@ -77,7 +78,7 @@ test "after a change to smaller jars, heavy portions go to rework" (seed: Int) {
   var ring = loaded_ring(seed)
   fed = ring.fed
   ring.tick(Target { label: 100, aim: 100, upper: 110 })
-  expect ring.reworked == fed and ring.packed == 0
+  expect ring.reworked + ring.stuck() == fed and ring.packed == 0
 }
 
 test "a portion that's passed over 30 times goes to rework" {

@@ -33,6 +33,8 @@ pub type Weigher {
   pub readonly filled: Size = 0,
   pub readonly missed: Size = 0,
   pub readonly giveaway: Grams = 0,
+  // jars that really got less than their label, through a skewed scale
+  pub readonly short: Size = 0,
 }
   // Each signal is filled, missed or waiting, and only one of those.
   claim @signaled == @filled + @missed + @waiting.size
@@ -113,6 +115,7 @@ fn Weigher.finish_jar(edit self, take outcome: Outcome) -> Report {
   match outcome {
     :filled(fill) => {
       @filled += 1
+      if fill.actual < target.label { @short += 1 }
       @giveaway += giveaway(fill, target)
     }
     :missed(_) => @missed += 1

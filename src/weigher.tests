@@ -88,3 +88,25 @@ test "even a small ring with narrow limits never jams for good" (seed: Int) {
   weigher.target = Target { label: 500, aim: 501, upper: 502 }
   expect weigher.pack(50).size == 50
 }
+
+test "with nothing sticking, a jar gets exactly what was measured" (seed: Int) {
+  var weigher = Weigher(Ring(14, Kimchi(seed, stickiness: 0)), jar_wait: 2s)
+  weigher.target = jar
+  expect weigher.pack(100).all(fill => fill.actual == fill.measured)
+  expect weigher.short == 0 and weigher.ring.stuck() == 0
+}
+
+test "zeroing holds the skew to a few grams, and short jars are counted" (seed: Int) {
+  var weigher = weigher_for(jar, seed)
+  fills = weigher.pack(400)
+  expect weigher.ring.stuck() > 20 and weigher.ring.hoppers.all(hopper => hopper.drops < 25)
+  expect 0 < fills.sum(fill => (fill.actual - fill.measured).abs()).div(fills.size, :up) < 3.5
+  expect weigher.short == fills.count(fill => fill.actual < 500) and weigher.short < 20
+}
+
+test "scales that large jars have skewed are zeroed before they weigh small ones" (seed: Int) {
+  var weigher = weigher_for(Target { label: 5000, aim: 5050, upper: 5200 }, seed)
+  _ = weigher.pack(100)
+  weigher.target = Target { label: 50, aim: 52, upper: 55 }
+  expect weigher.pack(50).size >= 48
+}
