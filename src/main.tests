@@ -117,6 +117,23 @@ test "a client that lost its reply can ask again, and gets no second fill" with 
   })
 }
 
+test "a watcher sees each later jar once, in order, however long it has been silent"
+    with scenarios {
+  with_server(() => {
+    start_packing()
+    _ = send("a", "ready\n")
+    expect send("screen", "watch\n") == "watching next=2\n"
+    wait(5m)
+
+    replies = simulate(only: [], () => tasks.map_index(3, i => send("client-{i}", "ready\n")))
+    _ = send("b", "ready 2\n")
+    expect send("screen", "") == replies.sorted().join("")
+
+    reply = write_bytes("screen", "ready\n", 1s)
+    expect reply.bytes() == "error bad_command\n" and reply.is_closed()
+  })
+}
+
 test "a shutdown lets a waiting jar finish" with scenarios {
   with_server(() => {
     _ = send("a", "target 500 505 520\n")

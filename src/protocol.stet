@@ -7,6 +7,7 @@ pub type Command =
   | show_target
   | set_target(label: Grams, aim: Grams, upper: Grams)
   | ready(JarNumber?)
+  | watch
   | hoppers
   | mass
   | stats
@@ -18,6 +19,7 @@ pub fn parse_command(line: [u8]) -> Command? {
       :set_target(try Grams.read(label), try Grams.read(aim), try Grams.read(upper))
     ["ready"] => :ready(none)
     ["ready", jar] => :ready(try JarNumber.of(try jar.to_int()))
+    ["watch"] => :watch
     ["hoppers"] => :hoppers
     ["mass"] => :mass
     ["stats"] => :stats

@@ -6,7 +6,7 @@ import ./weigher { Report, Weigher, tick_time }
 
 const max_reports = 10_000
 
-// Each jar has a key of its own, which is derived from its number.
+// This is woken for every jar, and so is a key that's derived from that jar's number.
 pub const jar_finished = tasks.Notify.new()
 
 // How many times faster than real time the machine runs.
@@ -30,6 +30,7 @@ pub fn State.report(self, jar: Int) -> Report? { @reports.get(jar - (try @report
 
 fn State.tick(edit self, edit tx: Tx) {
   report = @weigher.tick() else return
+  tx.wake_all(jar_finished)
   tx.wake_all(jar_finished.derive(report.jar))
   @reports.push_back(report)
   if @reports.size() > max_reports { @reports.pop_front() }

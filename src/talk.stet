@@ -27,6 +27,7 @@ pub fn handle_connection(edit connection: listener.Connection) {
       :show_target => show_target()
       :set_target(label, aim, upper) => set_target(label, aim, upper)
       :ready(number) => signal_jar(edit connection, number)
+      :watch => return watch(edit connection)
       :hoppers => shared_state.read(Shared, state => protocol.hopper_lines(state.weigher.ring))
       :mass => shared_state.read(Shared, state => protocol.mass_line(state.weigher.ring))
       :stats => shared_state.read(Shared, state => protocol.stats_line(state.weigher))
@@ -47,6 +48,8 @@ fn set_target(label: Grams, aim: Grams, upper: Grams) -> Text {
   protocol.target_line(target)
 }
 
+fn last_finished_jar() -> Int { shared_state.read(Shared, state => state.weigher.finished()) }
+
 // Replies when the jar is finished. If the client leaves first, the jar still stays in line.
 fn signal_jar(edit connection: listener.Connection, number: JarNumber?) -> Text {
   jar = shared_state.change(Shared, (state, _) => state.weigher.signal(number)) catch refusal {
@@ -54,14 +57,30 @@ fn signal_jar(edit connection: listener.Connection, number: JarNumber?) -> Text 
   }
 
   connection.flush()
-  has_finished = jar_finished.derive(jar).wait_until(forever, () => {
-    shared_state.read(Shared, state => state.weigher.finished() >= jar)
-  })
+  has_finished = jar_finished.derive(jar).wait_until(forever, () => last_finished_jar() >= jar)
 
   if not has_finished { fail listener.EndReason.draining }
 
   report = shared_state.read(Shared, state => state.report(jar)) else return "error forgotten\n"
   protocol.report_line(report)
+}
+
+// Sends every report from now on. A watcher keeps only its place among the saved reports, so a slow
+// one takes no memory and holds nobody up.
+fn watch(edit connection: listener.Connection) {
+  var sent = last_finished_jar()
+  connection.send("watching next={sent + 1}\n")
+  connection.idle_timeout = forever  // TCP keepalive drops a watcher that has gone.
+  loop {
+    connection.mark_idle()
+    line = connection.read_line_or(max_line_size, jar_finished, () => last_finished_jar() > sent)
+    if line is not none { return connection.send("error bad_command\n") }
+
+    sent += 1
+    report = shared_state.read(Shared, state => state.report(sent))
+      else return connection.send("error forgotten\n")
+    connection.send(protocol.report_line(report))
+  }
 }
 
 // The listener calls this whenever a connection ends, unless handle_connection returned normally.
