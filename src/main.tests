@@ -117,13 +117,11 @@ test "a client that lost its reply can ask again, and gets no second fill" with 
   })
 }
 
-test "a watcher sees each later jar once, in order, however long it has been silent"
-    with scenarios {
+test "a watcher sees each later jar once, in order" with scenarios {
   with_server(() => {
     start_packing()
     _ = send("a", "ready\n")
     expect send("screen", "watch\n") == "watching next=2\n"
-    wait(5m)
 
     replies = simulate(only: [], () => tasks.map_index(3, i => send("client-{i}", "ready\n")))
     _ = send("b", "ready 2\n")
@@ -131,6 +129,17 @@ test "a watcher sees each later jar once, in order, however long it has been sil
 
     reply = write_bytes("screen", "ready\n", 1s)
     expect reply.bytes() == "error bad_command\n" and reply.is_closed()
+  })
+}
+
+test "a silent client is dropped after a minute, unless it's watching" with scenarios {
+  with_server(() => {
+    start_packing()
+    _ = send("screen", "watch\n")
+    wait(70s)
+    expect write_bytes("plant", "", 1s).is_closed()
+    fill = send("a", "ready\n")
+    expect fill.starts_with("fill jar=1 ") and send("screen", "") == fill
   })
 }
 

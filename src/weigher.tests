@@ -1,4 +1,5 @@
-import ./kimchi { Kimchi }
+import ./kimchi { Kimchi, Stickiness }
+import ./ring { HopperCount }
 
 const jar = Target { label: 500, aim: 505, upper: 520 }
 
@@ -109,4 +110,58 @@ test "scales that large jars have skewed are zeroed before they weigh small ones
   _ = weigher.pack(100)
   weigher.target = Target { label: 50, aim: 52, upper: 55 }
   expect weigher.pack(50).size >= 48
+}
+
+type Step =
+  | set_target(label: Label, to_aim: u8, to_upper: u8)
+  | signal
+  | signal_number(u8)
+  | run(ticks: u8)
+
+type Label = Int where 50 <= it <= 9900
+
+// The plant keeps its own list of jars and its own books, from nothing but the machine's answers.
+test "the rules hold whatever the plant does" (
+  seed: Int,
+  size: HopperCount,
+  stickiness: Stickiness,
+  wait_ticks: u8,
+  steps: List<Step>,
+) {
+  var weigher = Weigher(Ring(size, Kimchi(seed, stickiness)), tick_time * wait_ticks)
+  var target = jar, jars = List<Target>(), finished = 0, packed: Grams = 0
+  weigher.target = target
+  for step in steps {
+    match step {
+      :set_target(label, to_aim, to_upper) => {
+        aim = Grams.units(label * 10 + to_aim)
+        target = Target { label: Grams.units(label * 10), aim, upper: aim + Grams.units(to_upper) }
+        weigher.target = target
+      }
+      :signal if jars.size - finished == 100 => expect weigher.signal() fails :line_full
+      :signal => {
+        jars.push(target)
+        expect weigher.signal() == jars.size
+      }
+      :signal_number(number) => {
+        if 1 <= number <= jars.size { expect weigher.signal(number) == number }
+        if number > jars.size + 1 { expect weigher.signal(number) fails :out_of_order }
+      }
+      :run(ticks) => for report in weigher.run_for(tick_time * ticks) {
+        expect report.jar == finished + 1 and report.target == jars[finished]
+        finished += 1
+        if report.outcome is :filled(fill) {
+          expect report.target.label <= fill.measured <= report.target.upper
+          packed += fill.actual
+        }
+      }
+    }
+
+    ring = weigher.ring
+    expect ring.fed == packed + ring.reworked + ring.held() + ring.stuck()
+  }
+
+  // Every jar gets its answer in the end.
+  time_for_each = tick_time * (Int(wait_ticks) + jar_change_ticks + 1)
+  expect weigher.run_for(time_for_each * (jars.size - finished)).size == jars.size - finished
 }
