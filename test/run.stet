@@ -1,22 +1,90 @@
-// Checks the built server for what a simulation can't show: real sockets, speed and memory.
-// It runs in an empty folder, with the program's path in PROGRAM and a free port in PORT.
+// Runs the built server at its largest: 24 hoppers, a full line of 100 clients, and more jars than
+// it keeps reports for. It runs in an empty folder, with the program in PROGRAM and a port in PORT.
 import exec
 import net
 import settings
+import tasks
 import unix
+import server/listener { Connection }
+
+const clients = 100
+const jars_each = 101
+
+type Grams = Decimal(1)
+
+fn read_reply(edit connection: Connection) -> Text { connection.read_line(1000).utf8_lossy() }
+
+fn ask(edit connection: Connection, command: Str) -> Text {
+  connection.send("{command}\n")
+  read_reply(edit connection)
+}
+
+fn grams(line: Str, name: Str) -> Grams {
+  value = line.words().filter_map(word => word.strip_prefix("{name}=")).first()
+  Grams.read(value else "") else panic("no {name} in {line}")
+}
+
+// Returns the reports that one client got.
+fn signal_jars(port: net.Port) -> List<Text> {
+  socket = net.connect("127.0.0.1", port)
+  var connection = listener.wrap_outgoing(socket.id(), 60s), reports = List<Text>()
+  for _ in 0..jars_each { reports.push(ask(edit connection, "ready")) }
+  reports
+}
+
+fn watch_jars(edit watcher: Connection) -> List<Text> {
+  var reports = List<Text>()
+  for _ in 0..clients * jars_each { reports.push(read_reply(edit watcher)) }
+  reports
+}
+
+fn run_shift(port: net.Port) {
+  watcher_socket = net.connect("127.0.0.1", port)
+  var watcher = listener.wrap_outgoing(watcher_socket.id(), 60s)
+  _ = ask(edit watcher, "target 500 505 520")
+  if ask(edit watcher, "watch") != "watching next=1" { panic("couldn't watch") }
+
+  (watched, replies) = tasks.all(
+    () => watch_jars(edit watcher),
+    () => tasks.map_index(clients, _ => signal_jars(port)),
+  )
+  if watched.sorted() != replies.flat_map(list => list).sorted() { panic("the reports differ") }
+
+  var packed: Grams = 0
+  for index, report in watched {
+    if not report.starts_with("fill jar={index + 1} ") { panic("not the next fill: {report}") }
+    if not (500 <= grams(report, "measured") <= 520) { panic("outside the limits: {report}") }
+    packed += grams(report, "actual")
+  }
+
+  socket = net.connect("127.0.0.1", port)
+  var connection = listener.wrap_outgoing(socket.id(), 60s)
+  if ask(edit connection, "ready 1") != "error forgotten" { panic("jar 1 wasn't refused") }
+  if ask(edit connection, "ready {watched.size}") != watched[watched.size - 1] {
+    panic("a repeat got another answer")
+  }
+
+  mass = ask(edit connection, "mass")
+  elsewhere = grams(mass, "reworked") + grams(mass, "held") + grams(mass, "stuck")
+  if grams(mass, "fed") != packed + elsewhere { panic("the books don't add up: {mass}") }
+}
 
 fn main() {
   program = Env.get("PROGRAM") else panic("PROGRAM isn't set")
   port = settings.port("PORT") else panic("PORT isn't set")
-  command = exec.any_program(program, ["--listen", "127.0.0.1:{port}"])
+  command = exec.any_program(program, [
+    "--listen",
+    "127.0.0.1:{port}",
+    "--hoppers",
+    "24",
+    "--speed",
+    "1000",
+  ])
   :started(server) = exec.start(command, exec.Start { output: :pipe, error: :inherit })
     else panic("the server didn't start")
   if Exec.stream(server, :output)?.next() is none { panic("the server didn't start") }
 
-  client = net.connect("127.0.0.1", port)
-  client.add("target 500 505 520\n".bytes)
-  reply = (client.next() else []).utf8_lossy()
-  if reply != "target label=500.0 aim=505.0 upper=520.0\n" { panic("the target wasn't set") }
+  run_shift(port)
 
   // On Windows, :term is a kill.
   stopped = exec.stop(server, :term, 10s)
