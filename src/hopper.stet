@@ -16,12 +16,11 @@ pub type Hopper {
   ticks_left: Size = 0,              // of a phase that takes a fixed time
   pub readonly contents: Grams = 0,  // what's loose in it, which the machine can't see
   pub readonly residue: Grams = 0,   // what's stuck to its walls, which it can't see either
-  // what the scale takes off, which was the residue when it was last zeroed
-  pub readonly tare: Grams = 0,
-  pub readonly drops: Size = 0,   // since it was last zeroed
-  pub readonly swing: Grams = 0,  // how far the scale is from where it will come to rest
-  goal: Grams = 0,                // what the scale should read after the latest feed
-  pub readonly waited: Wait = 0,  // how many jars were filled while this portion stayed
+  pub readonly tare: Grams = 0,      // the residue when the scale was last zeroed
+  pub readonly drops: Size = 0,      // since it was last zeroed
+  pub readonly swing: Grams = 0,     // how far the scale is from where it will come to rest
+  goal: Grams = 0,                   // what the scale should read after the latest feed
+  pub readonly waited: Wait = 0,     // how many jars were filled while this portion stayed
   pub readonly feeder: Feeder,
 }
   claim @contents >= 0 and @residue >= 0
@@ -36,8 +35,9 @@ pub fn Hopper.load(self) -> Grams { @contents + @residue }
 pub fn Hopper.reading(self) -> Grams { @load() - @tare + @swing }
 
 pub fn Hopper.offer(self) -> Portion? {
+  claim (result is not none) == (@phase is :settled and @reading() >= 5)
   claim if result is some(portion) {
-    @phase is :settled and @swing == 0 and portion.weight == @reading()
+    @swing == 0 and portion.weight == @contents + @residue - @tare and portion.waited == @waited
   }
 
   if @phase is not :settled or @reading() < min_portion { return none }

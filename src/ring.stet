@@ -40,7 +40,12 @@ pub fn Ring.held(self) -> Grams { @hoppers.sum(hopper => hopper.contents) }
 // What's stuck to their walls.
 pub fn Ring.stuck(self) -> Grams { @hoppers.sum(hopper => hopper.residue) }
 
-pub fn Ring.offers(self) -> List<Portion?> { @hoppers.map(hopper => hopper.offer()) }
+pub fn Ring.offers(self) -> List<Portion?> {
+  claim result.size == @hoppers.size
+  claim every index, hopper in @hoppers { result[index] == hopper.offer() }
+
+  @hoppers.map(hopper => hopper.offer())
+}
 
 // Empties the best combination into a jar, or returns none if none fits. This is the only way that
 // kimchi gets into a jar.
@@ -51,7 +56,10 @@ pub fn Ring.fill_jar(edit self, target: Target) -> Fill? {
   claim if result is some(fill) {
     target.label <= fill.measured <= target.upper
       and fill.measured.units == fill.hoppers.sum(index => before[index].reading().units)
+      and combination.is_choice(offers, fill.hoppers, before.size)
       and @packed == old @packed + fill.actual
+      and @fed == old @fed
+      and @reworked == old @reworked
   }
 
   // The hoppers that are reported were at rest, and no others lose anything.

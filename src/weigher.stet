@@ -33,8 +33,7 @@ pub type Weigher {
   pub readonly filled: Size = 0,
   pub readonly missed: Size = 0,
   pub readonly giveaway: Grams = 0,
-  // jars that really got less than their label, through a skewed scale
-  pub readonly short: Size = 0,
+  pub readonly short: Size = 0,  // jars that really got less than their label
 }
   // Each signal is filled, missed or waiting, and only one of those.
   claim @signaled == @filled + @missed + @waiting.size
@@ -92,6 +91,17 @@ pub fn Weigher.tick(edit self) -> Report? {
       and @ring.packed == old @ring.packed + fill.actual
   } else {
     @ring.packed == old @ring.packed
+  }
+
+  // A jar gets what the ring chose for its target, and is missed only if the ring found nothing.
+  claim Ring.fill_jar.calls.size <= 1
+  claim if result is some(report) {
+    match report.outcome {
+      :filled(fill) => any Ring.fill_jar(target: used) returned chosen {
+        used == report.target and chosen == fill
+      }
+      :missed(_) => Ring.fill_jar(target: report.target) returned none
+    }
   }
 
   // The machine stands still until it has a target.
