@@ -11,3 +11,13 @@
 3. A ready signal gets at most one fill, even if it's sent again.
 4. Every gram that was fed is in a jar, in the rework bin, in a hopper or stuck to one.
 5. A jar gets the best combination on offer, and is missed only if none fits. It's then told why.
+
+## Other rules
+- The machine moves in ticks of 50 ms, and stands still until it has a target. It finishes at most 80 jars a minute, and a jar's wait starts when it reaches the chute.
+- A jar is filled as soon as any combination fits, without waiting for a better one. It stays in line if its client disconnects, and a missed jar is never filled later.
+- Portions are made for the first waiting jar's target, or for the current target if no jar waits.
+- The ideal portion is a quarter of the aim. Feeders aim for 70% to 130% of that, and each corrects an eighth of its error after every portion.
+- A portion under 40% of the ideal is topped up. One that's over twice the ideal, or that was passed over for 30 jars, goes to rework.
+- If a jar is waiting, every hopper has settled and nothing fits, one hopper is topped up to complete a combination.
+- A hopper is zeroed after six drops, one hopper at a time. An empty one whose scale is off by more than a tenth of the ideal portion is zeroed at once.
+- On SIGTERM, waiting jars get about three seconds to finish. A client whose jar doesn't finish gets no reply.
