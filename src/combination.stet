@@ -1,5 +1,6 @@
 // Chooses which portions go into a jar.
 import ./target { Grams, Target }
+import ./kimchi { max_load }
 
 pub const min_portion: Grams = 5
 pub const max_wait = 30
@@ -8,7 +9,7 @@ pub const max_wait = 30
 pub type Wait = Int where 0 <= it <= max_wait
 
 // A weighed portion that's on offer.
-pub data Portion { weight: Grams, waited: Wait } where weight >= min_portion
+pub data Portion { weight: Grams, waited: Wait } where min_portion <= weight <= max_load * 3
 
 // Each jar that a portion has waited for makes up for a tenth of a gram's distance from the aim.
 fn Portion.credit(self) -> Grams { Grams.units(@waited) }
@@ -86,6 +87,7 @@ fn search(
   cost_to_beat: Grams?,
 ) -> Combination? {
   require count <= offers.size
+  proved require 0 <= credit <= total <= max_load * 4
   claim terminates
   claim if result is some(found) {
     is_choice(offers, found.hoppers, count)

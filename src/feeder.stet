@@ -1,5 +1,5 @@
 // The vibrating pan above a hopper, which learns how long to run from what its portions weigh.
-import ./kimchi { Flow, Kimchi }
+import ./kimchi { Flow, Kimchi, max_load }
 import ./target { Grams }
 
 // How long a feeder runs, in thousandths of the time that it would need at its nominal flow.
@@ -23,7 +23,8 @@ pub fn Feeder.drive_percent(self) -> Int { @drive * 100 / nominal_drive }
 
 // Tries to deliver `wanted`, and returns what really came off the pan.
 pub fn Feeder.run(edit self, wanted: Grams, edit kimchi: Kimchi) -> Grams {
-  claim result >= 0
+  require 0 <= wanted <= max_load.div(3, :down)
+  claim 0 <= result <= wanted * 12
 
   @flow = kimchi.drift(@flow)
   kimchi.pour((wanted * @drive).div(nominal_drive, :up), @flow)
@@ -31,7 +32,7 @@ pub fn Feeder.run(edit self, wanted: Grams, edit kimchi: Kimchi) -> Grams {
 
 // Runs longer after a light portion, and shorter after a heavy one, as far as the feeder can.
 pub fn Feeder.tune(edit self, goal: Grams, weighed: Grams) {
-  require goal > 0
+  require 0 < goal <= max_load, -max_load <= weighed <= max_load * 2
 
   correction = @drive * (goal - weighed).units / (goal.units * smoothing)
   @drive = (@drive + correction).clamp(min_drive, max_drive)

@@ -1,8 +1,8 @@
 // One weighing hopper, with its scale and the feeder above it.
 import ./combination { Portion, Wait, max_wait, min_portion }
 import ./feeder { Feeder }
-import ./kimchi { Kimchi }
-import ./target { Grams }
+import ./kimchi { Kimchi, Load, Residue, Swing }
+import ./target { Grams, max_upper, total_is_too_large }
 
 const feed_ticks = 6
 const discharge_ticks = 4
@@ -13,28 +13,38 @@ pub type Phase = empty | feeding | settling | settled | discharging | zeroing
 
 pub type Hopper {
   pub readonly phase: Phase = :empty,
-  ticks_left: Size = 0,              // of a phase that takes a fixed time
-  pub readonly contents: Grams = 0,  // what's loose in it, which the machine can't see
-  pub readonly residue: Grams = 0,   // what's stuck to its walls, which it can't see either
-  pub readonly tare: Grams = 0,      // the residue when the scale was last zeroed
-  pub readonly drops: Size = 0,      // since it was last zeroed
-  pub readonly swing: Grams = 0,     // how far the scale is from where it will come to rest
-  goal: Grams = 0,                   // what the scale should read after the latest feed
-  pub readonly waited: Wait = 0,     // how many jars were filled while this portion stayed
+  ticks_left: Size = 0,               // of a phase that takes a fixed time
+  pub readonly contents: Load = 0,    // what's loose in it, which the machine can't see
+  pub readonly residue: Residue = 0,  // what's stuck to its walls, which it can't see either
+  pub readonly tare: Residue = 0,     // the residue when the scale was last zeroed
+  pub readonly drops: Size = 0,       // since it was last zeroed
+  pub readonly swing: Swing = 0,      // how far the scale is from where it will come to rest
+  goal: Grams = 0,                    // what the scale should read after the latest feed
+  pub readonly waited: Wait = 0,      // how many jars were filled while this portion stayed
   pub readonly feeder: Feeder,
 }
-  claim @contents >= 0 and @residue >= 0
+  claim if @phase is :empty | :discharging | :zeroing { @contents == 0 }
+  claim if @phase is :feeding | :settling { 0 < @goal <= max_upper }
   claim if @phase is not :settling { @swing == 0 }
   claim if @phase is :feeding { @goal > @contents + @residue - @tare }
 
 pub fn Hopper.new(edit kimchi: Kimchi) -> Hopper { Hopper { feeder: Feeder(edit kimchi) } }
 
-pub fn Hopper.load(self) -> Grams { @contents + @residue }
+pub fn Hopper.load(self) -> Grams {
+  claim never panics
+
+  @contents + @residue
+}
 
 // What the scale shows. This is all that the machine knows of the hopper's weight.
-pub fn Hopper.reading(self) -> Grams { @load() - @tare + @swing }
+pub fn Hopper.reading(self) -> Grams {
+  claim never panics
+
+  @load() - @tare + @swing
+}
 
 pub fn Hopper.offer(self) -> Portion? {
+  claim never panics
   claim (result is not none) == (@phase is :settled and @reading() >= 5)
   claim if result is some(portion) {
     @swing == 0 and portion.weight == @contents + @residue - @tare and portion.waited == @waited
@@ -47,6 +57,7 @@ pub fn Hopper.offer(self) -> Portion? {
 // Starts the feeder, to bring the reading up to `goal`.
 pub fn Hopper.start_feeding(edit self, goal: Grams) {
   proved require @phase is :empty | :settled and goal > @reading()
+  proved require 0 < goal <= max_upper
 
   @phase = :feeding
   @ticks_left = feed_ticks
@@ -59,11 +70,11 @@ pub fn Hopper.discharge(edit self, edit kimchi: Kimchi) -> Grams {
   claim result >= 0 and @load() == (old self).load() - result
   claim @phase is :discharging
 
+  load = @load()
   @phase = :discharging
   @ticks_left = discharge_ticks
   @waited = 0
-  @drops += 1
-  load = @load()
+  @drops = Size.of(@drops + 1) else total_is_too_large()
   @residue = kimchi.cling(@contents, @residue)
   @contents = 0
   load - @residue
@@ -115,6 +126,8 @@ pub fn Hopper.tick(edit self, edit kimchi: Kimchi) -> Grams {
 }
 
 fn Hopper.receive_feed(edit self, edit kimchi: Kimchi) -> Grams {
+  proved require @phase is :feeding
+
   poured = @feeder.run(@goal - @reading(), edit kimchi)
   @phase = :settling
   @contents += poured

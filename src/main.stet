@@ -1,4 +1,6 @@
 // A simulated combination weigher for kimchi, which plant software drives over TCP.
+must only panic explicitly
+
 import cli
 import net
 import tasks

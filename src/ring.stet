@@ -1,8 +1,8 @@
 // The ring of hoppers, and the books that account for all the kimchi that goes through it.
-import ./combination { Portion, max_wait }
+import ./combination { Portion, max_wait, min_portion }
 import ./hopper { Hopper }
 import ./kimchi { Kimchi }
-import ./target { Grams, Target }
+import ./target { Grams, Target, add_to_total }
 
 // A jar takes about this many portions, which leaves plenty of combinations to choose from.
 const portions_per_jar = 4
@@ -16,6 +16,13 @@ pub type Ring {
   pub readonly packed: Grams = 0,
   pub readonly reworked: Grams = 0,  // dropped into the rework bin
 }
+  claim 8 <= @hoppers.size <= 24
+
+  // A portion that's too light to offer is topped up in the same tick that it settles.
+  claim every hopper in @hoppers {
+    if hopper.phase is :settled { hopper.reading() >= min_portion }
+  }
+
   // Every gram that was fed is accounted for.
   claim @fed.units
     == @packed.units
@@ -26,7 +33,7 @@ pub data Fill {
   hoppers: List<Size>,
   measured: Grams,  // what their scales added up to
   actual: Grams,    // what really fell into the jar
-}
+} where measured >= 0
 
 pub fn Ring.new(size: HopperCount, take kimchi: Kimchi) -> Ring {
   var hoppers = List<Hopper>()
@@ -41,6 +48,7 @@ pub fn Ring.held(self) -> Grams { @hoppers.sum(hopper => hopper.contents) }
 pub fn Ring.stuck(self) -> Grams { @hoppers.sum(hopper => hopper.residue) }
 
 pub fn Ring.offers(self) -> List<Portion?> {
+  claim never panics
   claim result.size == @hoppers.size
   claim every index, hopper in @hoppers { result[index] == hopper.offer() }
 
@@ -92,7 +100,7 @@ pub fn Ring.fill_jar(edit self, target: Target) -> Fill? {
     }
   }
 
-  @packed += actual
+  add_to_total(edit @packed, actual)
   Fill { hoppers: chosen.hoppers, measured: chosen.total, actual }
 }
 
@@ -127,7 +135,7 @@ pub fn Ring.tick(edit self, target: Target) {
   // Routine zeroing takes one hopper at a time, so that the rest still have combinations to offer.
   var may_zero = not @hoppers.any(hopper => hopper.phase is :zeroing)
   for index, edit hopper in @hoppers {
-    @fed += hopper.tick(edit @kimchi)
+    add_to_total(edit @fed, hopper.tick(edit @kimchi))
     match care_for(hopper, ideal, may_zero) {
       :leave => {}
       :feed => hopper.start_feeding(feed_goal(ideal, index))
@@ -135,7 +143,7 @@ pub fn Ring.tick(edit self, target: Target) {
         hopper.start_zeroing()
         may_zero = false
       }
-      :reject => @reworked += hopper.discharge(edit @kimchi)
+      :reject => add_to_total(edit @reworked, hopper.discharge(edit @kimchi))
     }
   }
 }
@@ -148,6 +156,11 @@ pub fn Ring.break_jam(edit self, target: Target) {
 
   var gathered = List<Size>(), lacking = target.aim
   for index in List.filled_by(@hoppers.size, i => i).sorted_by(i => -@hoppers[i].waited) {
+    invariant 0 < lacking <= target.aim
+    invariant every other in gathered {
+      other < @hoppers.size and @hoppers[other].reading() + lacking <= target.aim
+    }
+
     if @hoppers[index].reading() < lacking {
       gathered.push(index)
       lacking -= @hoppers[index].reading()

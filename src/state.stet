@@ -26,7 +26,7 @@ pub fn new(take weigher: Weigher) -> SharedState<State> {
 }
 
 // Returns none if the jar isn't finished, or if it was finished too long ago.
-pub fn State.report(self, jar: Int) -> Report? { @reports.get(jar - (try @reports.first()).jar) }
+pub fn State.report(self, jar: Size) -> Report? { @reports.get(jar - (try @reports.first()).jar) }
 
 fn State.tick(edit self, edit tx: Tx) {
   report = @weigher.tick() else return

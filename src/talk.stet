@@ -48,7 +48,7 @@ fn set_target(label: Grams, aim: Grams, upper: Grams) -> Text {
   protocol.target_line(target)
 }
 
-fn last_finished_jar() -> Int { shared_state.read(Shared, state => state.weigher.finished()) }
+fn last_finished_jar() -> Size { shared_state.read(Shared, state => state.weigher.finished()) }
 
 // Replies when the jar is finished. If the client leaves first, the jar still stays in line.
 fn signal_jar(edit connection: listener.Connection, number: JarNumber?) -> Text {
@@ -68,7 +68,7 @@ fn signal_jar(edit connection: listener.Connection, number: JarNumber?) -> Text 
 // Sends every report from now on. A watcher keeps only its place among the saved reports, so a slow
 // one takes no memory and holds nobody up.
 fn watch(edit connection: listener.Connection) {
-  var sent = last_finished_jar()
+  var sent: Size = last_finished_jar()
   connection.send("watching next={sent + 1}\n")
   connection.idle_timeout = forever  // TCP keepalive drops a watcher that has gone.
   loop {

@@ -1,7 +1,8 @@
 // The whole machine: a ring of hoppers, and the line of jars below it. It moves only by `tick`, so
 // a seed and the same commands at the same ticks give the same run.
+import ./kimchi { max_load }
 import ./ring { Fill, Ring }
-import ./target { Grams, Target }
+import ./target { Grams, Target, add_to_total, total_is_too_large }
 
 pub const tick_time = 50ms
 const jar_change_ticks = 15  // The conveyor moves at most 80 jars a minute.
@@ -18,7 +19,7 @@ pub type Outcome = filled(Fill) | missed(Miss)
 pub type JarNumber = Int where it >= 1
 
 // What became of one ready signal.
-pub data Report { jar: Int, target: Target, outcome: Outcome }
+pub data Report { jar: Size, target: Target, outcome: Outcome }
 
 pub type Refusal = no_target | line_full | out_of_order
 
@@ -37,6 +38,7 @@ pub type Weigher {
 }
   // Each signal is filled, missed or waiting, and only one of those.
   claim @signaled == @filled + @missed + @waiting.size
+  claim @short <= @filled
 
 pub fn Weigher.new(take ring: Ring, jar_wait: Duration) -> Weigher { Weigher { ring, jar_wait } }
 
@@ -48,7 +50,7 @@ pub fn giveaway(fill: Fill, target: Target) -> Grams { fill.measured - target.la
 
 // Puts the next jar in line, and returns its number. If the client gives a `number` that was
 // already signaled, that's a repeat, and it changes nothing.
-pub fn Weigher.signal(edit self, number: JarNumber? = none) -> Int fails Refusal {
+pub fn Weigher.signal(edit self, number: JarNumber? = none) -> Size fails Refusal {
   claim identical(@ring, old @ring) and @finished() == (old self).finished()
   claim if number is some(jar) and succeeds { result == jar }
   claim if number is some(jar) and jar <= old @signaled {
@@ -75,6 +77,8 @@ pub fn Weigher.signal(edit self, number: JarNumber? = none) -> Int fails Refusal
 
 // Moves on by one tick, and returns a report if that finished a jar.
 pub fn Weigher.tick(edit self) -> Report? {
+  // A panic here would end the server. The search's recursion is at most 25 calls deep.
+  claim never panics except [total_is_too_large, "deep recursion"]
   claim @signaled == old @signaled
 
   // A report is for the first jar in line, which then leaves it for good.
@@ -126,7 +130,7 @@ fn Weigher.finish_jar(edit self, take outcome: Outcome) -> Report {
     :filled(fill) => {
       @filled += 1
       if fill.actual < target.label { @short += 1 }
-      @giveaway += giveaway(fill, target)
+      add_to_total(edit @giveaway, giveaway(fill, target))
     }
     :missed(_) => @missed += 1
   }
@@ -137,11 +141,18 @@ fn Weigher.finish_jar(edit self, take outcome: Outcome) -> Report {
 }
 
 fn explain_miss(ring: Ring, target: Target) -> Miss {
-  weights = ring.offers().filter_map(offer => offer?.weight)
-  available = weights.sum()
+  var settled: Size = 0, available: Grams = 0
+  for index, hopper in ring.hoppers {
+    invariant settled <= index and 0 <= available.units <= index * max_load.units * 3
+
+    portion = hopper.offer() else continue
+    settled += 1
+    available += portion.weight
+  }
+
   Miss {
     reason: if available < target.label { :too_little_settled } else { :no_combination },
-    settled: weights.size,
+    settled,
     available,
   }
 }
