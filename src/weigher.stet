@@ -1,5 +1,6 @@
 // The whole machine: a ring of hoppers, and the line of jars below it. It moves only by `tick`, so
 // a seed and the same commands at the same ticks give the same run.
+import ./hopper { Hopper }
 import ./kimchi { max_load }
 import ./ring { Fill, Ring }
 import ./target { Grams, Target, add_to_total, total_is_too_large }
@@ -98,13 +99,16 @@ pub fn Weigher.tick(edit self) -> Report? {
   }
 
   // A jar gets what the ring chose for its target, and is missed only if the ring found nothing.
+  // The miss then describes the ring that was searched.
   claim Ring.fill_jar.calls.size <= 1
   claim if result is some(report) {
     match report.outcome {
       :filled(fill) => any Ring.fill_jar(target: used) returned chosen {
         used == report.target and chosen == fill
       }
-      :missed(_) => Ring.fill_jar(target: report.target) returned none
+      :missed(miss) => any Ring.fill_jar(searched, used) returned chosen {
+        used == report.target and chosen is none and is_true_of(miss, searched.hoppers, used)
+      }
     }
   }
 
@@ -140,10 +144,25 @@ fn Weigher.finish_jar(edit self, take outcome: Outcome) -> Report {
   Report { jar: @finished(), target, outcome }
 }
 
+// What the settled hoppers' scales add up to, in tenths of a gram.
+spec fn settled_weight(hoppers: [Hopper]) -> Int {
+  hoppers.sum(hopper => if hopper.phase is :settled { hopper.reading().units } else { 0 })
+}
+
+spec fn is_true_of(miss: Miss, hoppers: [Hopper], target: Target) -> Bool {
+  miss.settled == hoppers.count(hopper => hopper.phase is :settled)
+    and miss.available.units == settled_weight(hoppers)
+    and (miss.reason is :too_little_settled) == (settled_weight(hoppers) < target.label.units)
+}
+
 fn explain_miss(ring: Ring, target: Target) -> Miss {
+  claim is_true_of(result, ring.hoppers, target)
+
   var settled: Size = 0, available: Grams = 0
   for index, hopper in ring.hoppers {
     invariant settled <= index and 0 <= available.units <= index * max_load.units * 3
+    invariant settled == ring.hoppers[..index].count(earlier => earlier.phase is :settled)
+    invariant available.units == settled_weight(ring.hoppers[..index])
 
     portion = hopper.offer() else continue
     settled += 1

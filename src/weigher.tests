@@ -52,6 +52,20 @@ test "a jar is missed if there's enough kimchi but nothing fits" {
   expect miss.reason == :no_combination and miss.available >= 300
 }
 
+test "a miss blames the scales only if all that has settled is less than the label" (seed: Int) {
+  // Stop when only some of the hoppers have settled.
+  var weigher = weigher_for(jar, seed)
+  while weigher.ring.hoppers.count(hopper => hopper.phase is :settled) < 2 { _ = weigher.tick() }
+  settled = weigher.ring.hoppers.filter(hopper => hopper.phase is :settled)
+  available = settled.sum(hopper => hopper.reading())
+
+  enough = Target { label: available, aim: available + 5, upper: available + 20 }
+  expect explain_miss(weigher.ring, enough)
+    == Miss { reason: :no_combination, settled: settled.size, available }
+  expect explain_miss(weigher.ring, Target { ..enough, label: available + 0.1 })
+    == Miss { reason: :too_little_settled, settled: settled.size, available }
+}
+
 test "the line has a limit, and moves at 80 jars a minute" {
   var weigher = weigher_for(jar)
   _ = weigher.run_for(3s)
