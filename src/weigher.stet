@@ -41,6 +41,9 @@ pub type Weigher {
   claim @signaled == @filled + @missed + @waiting.size
   claim @short <= @filled
 
+  // A jar's wait starts only when it reaches the chute.
+  claim if @waiting.is_empty() or @conveyor_ticks > 0 { @stood_for == 0s }
+
 pub fn Weigher.new(take ring: Ring, jar_wait: Duration) -> Weigher { Weigher { ring, jar_wait } }
 
 // The jars up to this number have been filled or missed.
@@ -52,7 +55,7 @@ pub fn giveaway(fill: Fill, target: Target) -> Grams { fill.measured - target.la
 // Puts the next jar in line, and returns its number. If the client gives a `number` that was
 // already signaled, that's a repeat, and it changes nothing.
 pub fn Weigher.signal(edit self, number: JarNumber? = none) -> Size fails Refusal {
-  claim identical(@ring, old @ring) and @finished() == (old self).finished()
+  claim identical(self, Weigher { ..old self, waiting: @waiting, signaled: @signaled })
   claim if number is some(jar) and succeeds { result == jar }
   claim if number is some(jar) and jar <= old @signaled {
     succeeds and identical(self, old self)
@@ -62,6 +65,19 @@ pub fn Weigher.signal(edit self, number: JarNumber? = none) -> Size fails Refusa
       and @waiting == old @waiting + [target]
   } else {
     identical(self, old self)
+  }
+
+  // A new jar is refused only for a reason that's true.
+  claim if number is some(jar) and jar > old @signaled + 1 {
+    fails :out_of_order
+  } else if number is none or number == old @signaled + 1 {
+    if old @target is none {
+      fails :no_target
+    } else if old @waiting.size >= 100 {
+      fails :line_full
+    } else {
+      succeeds
+    }
   }
 
   if number is some(jar) {
@@ -80,7 +96,7 @@ pub fn Weigher.signal(edit self, number: JarNumber? = none) -> Size fails Refusa
 pub fn Weigher.tick(edit self) -> Report? {
   // A panic here would end the server. The search's recursion is at most 25 calls deep.
   claim never panics except [total_is_too_large, "deep recursion"]
-  claim @signaled == old @signaled
+  claim @signaled == old @signaled and @target == old @target and @jar_wait == old @jar_wait
 
   // A report is for the first jar in line, which then leaves it for good.
   claim match result {
@@ -111,6 +127,43 @@ pub fn Weigher.tick(edit self) -> Report? {
       }
     }
   }
+
+  // The ring is searched on every tick that a jar is under the chute, and what it finds is
+  // reported.
+  spec is_under_chute = old @waiting.size > 0 and old @conveyor_ticks <= 1
+  claim Ring.fill_jar.calls.size == if is_under_chute { 1 } else { 0 }
+  claim every Ring.fill_jar(_, _) returned chosen {
+    if chosen is not none { result is not none }
+  }
+
+  // A jar is missed only once it has stood for its whole wait, and it stands no longer than that.
+  claim if result?.outcome is some(:missed(_)) { old @stood_for >= @jar_wait }
+  claim if is_under_chute and result is none {
+    old @stood_for < @jar_wait and @stood_for == old @stood_for + 50ms
+  } else {
+    @stood_for == 0s
+  }
+
+  // The next jar arrives 15 ticks after the last one left.
+  spec is_running = old @waiting.size > 0 or (old @target) is not none
+  claim if is_running {
+    @conveyor_ticks == if result is none { max(old @conveyor_ticks - 1, 0) } else { 15 }
+  }
+
+  // The counts that `stats` shows take in each report once.
+  claim if result is some(report) and report.outcome is :filled(fill) {
+    @filled == old @filled + 1
+      and @giveaway == old @giveaway + fill.measured - report.target.label
+      and @short == old @short + if fill.actual < report.target.label { 1 } else { 0 }
+  } else {
+    @filled == old @filled and @giveaway == old @giveaway and @short == old @short
+  }
+
+  // Portions are made for the first waiting jar, or for the current target if no jar waits.
+  spec wanted = if old @waiting.size > 0 { some((old @waiting)[0]) } else { old @target }
+  claim Ring.tick.calls.size == if is_running { 1 } else { 0 }
+  claim before Ring.tick(_, used) { used == wanted }
+  claim before Ring.break_jam(_, used) { used == wanted and Ring.fill_jar returned none }
 
   // The machine stands still until it has a target.
   target = try (@waiting.first() else @target)

@@ -34,6 +34,19 @@ test "a jar keeps the target that it was signaled with" {
   expect target == jar and fill.measured >= 500
 }
 
+test "portions are made for a waiting jar, and only then for a newer target" (seed: Int) {
+  var weigher = weigher_for(jar, seed), undisturbed = weigher_for(jar, seed)
+  _ = weigher.signal()
+  _ = undisturbed.signal()
+  weigher.target = Target { label: 5000, aim: 5050, upper: 5200 }
+  while not weigher.waiting.is_empty() {
+    expect weigher.tick() == undisturbed.tick() and weigher.ring.fed == undisturbed.ring.fed
+  }
+
+  _ = weigher.run_for(5s)
+  expect weigher.ring.held() > 10_000
+}
+
 test "a jar that can't wait for the scales is missed" {
   var weigher = weigher_for(jar, jar_wait: 100ms)
   _ = weigher.signal()
@@ -41,6 +54,17 @@ test "a jar that can't wait for the scales is missed" {
   miss = Miss { reason: :too_little_settled, settled: 0, available: 0 }
   expect weigher.run_for(50ms) == [Report { jar: 1, target: jar, outcome: :missed(miss) }]
   expect weigher.run_for(5s).is_empty() and weigher.ring.packed == 0
+}
+
+test "each jar gets its whole wait, counted from when it reaches the chute" {
+  // These limits are too narrow for anything to fit in time.
+  var weigher = weigher_for(Target { label: 9000, aim: 9000, upper: 9000 }, jar_wait: 200ms)
+  for _ in 0..3 { _ = weigher.signal() }
+  for number, time_to_arrive in [50ms, 750ms, 750ms] {
+    expect weigher.run_for(time_to_arrive + 150ms).is_empty()
+    [Report { jar: missed, outcome: :missed(_), .. }] = weigher.run_for(50ms) else panic("no miss")
+    expect missed == number + 1
+  }
 }
 
 test "a jar is missed if there's enough kimchi but nothing fits" {
@@ -144,6 +168,7 @@ test "the rules hold whatever the plant does" (
 ) {
   var weigher = Weigher(Ring(size, Kimchi(seed, stickiness)), tick_time * wait_ticks)
   var target = jar, jars = List<Target>(), finished = 0, packed: Grams = 0
+  var filled = 0, short = 0, excess: Grams = 0
   weigher.target = target
   for step in steps {
     match step {
@@ -167,12 +192,17 @@ test "the rules hold whatever the plant does" (
         if report.outcome is :filled(fill) {
           expect report.target.label <= fill.measured <= report.target.upper
           packed += fill.actual
+          filled += 1
+          excess += fill.measured - report.target.label
+          if fill.actual < report.target.label { short += 1 }
         }
       }
     }
 
     ring = weigher.ring
     expect ring.fed == packed + ring.reworked + ring.held() + ring.stuck()
+    expect weigher.filled == filled and weigher.missed == finished - filled
+    expect weigher.giveaway == excess and weigher.short == short
   }
 
   // Every jar gets its answer in the end.
