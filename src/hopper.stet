@@ -68,7 +68,7 @@ pub fn Hopper.start_feeding(edit self, goal: Grams) {
 pub fn Hopper.discharge(edit self, edit kimchi: Kimchi) -> Grams {
   proved require @phase is :settled
   claim result >= 0 and @load() == (old self).load() - result
-  claim @phase is :discharging
+  claim @phase is :discharging and @drops == old @drops + 1
 
   load = @load()
   @phase = :discharging
@@ -98,6 +98,13 @@ pub fn Hopper.pass_over(edit self) {
 // Moves on by one tick, and returns what the feeder dropped in.
 pub fn Hopper.tick(edit self, edit kimchi: Kimchi) -> Grams {
   claim result >= 0 and @load() == (old self).load() + result
+
+  // The tare and the count of drops change only when zeroing ends, and the scale then reads 0.
+  claim if old @phase is :zeroing and @phase is not :zeroing {
+    @reading() == 0 and @drops == 0
+  } else {
+    @tare == old @tare and @drops == old @drops
+  }
 
   if @ticks_left > 0 {
     @ticks_left -= 1

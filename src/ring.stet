@@ -128,13 +128,49 @@ fn care_for(hopper: Hopper, ideal: Grams, may_zero: Bool) -> Care {
   }
 }
 
+spec fn is_zeroing_any(hoppers: [Hopper], count: Int) -> Bool {
+  any index in 0..min(count, hoppers.size) { hoppers[index].phase is :zeroing }
+}
+
+// A hopper that has just been emptied is zeroed if its scale is far off, or if it has had six drops
+// and `is_its_turn`. Otherwise it's fed. No other hopper starts zeroing.
+spec fn follows_zeroing_rule(
+  before: Hopper,
+  after: Hopper,
+  ideal: Grams,
+  is_its_turn: Bool,
+) -> Bool {
+  if before.phase is :empty | :discharging and after.phase is not :discharging {
+    is_far_off = after.reading().units.abs() * 10 > ideal.units
+    after.phase
+      == if is_far_off or (after.drops >= 6 and is_its_turn) { :zeroing } else { :feeding }
+  } else {
+    before.phase is :zeroing or after.phase is not :zeroing
+  }
+}
+
 // Moves every hopper on by one tick, and keeps them supplied with portions that suit `target`.
 pub fn Ring.tick(edit self, target: Target) {
+  spec before = old @hoppers
+
+  // It's a hopper's turn if none was zeroing, and none with a lower number has just started.
+  spec was_zeroing = is_zeroing_any(before, before.size)
+  claim @hoppers.size == before.size and every index, hopper in @hoppers {
+    spec is_its_turn = not was_zeroing and not is_zeroing_any(@hoppers, index)
+    follows_zeroing_rule(before[index], hopper, ideal_portion(target), is_its_turn)
+  }
+
   ideal = ideal_portion(target)
 
   // Routine zeroing takes one hopper at a time, so that the rest still have combinations to offer.
   var may_zero = not @hoppers.any(hopper => hopper.phase is :zeroing)
   for index, edit hopper in @hoppers {
+    invariant may_zero == (not was_zeroing and not is_zeroing_any(@hoppers, index))
+    invariant every done in 0..index {
+      spec is_its_turn = not was_zeroing and not is_zeroing_any(@hoppers, done)
+      follows_zeroing_rule(before[done], @hoppers[done], ideal, is_its_turn)
+    }
+
     add_to_total(edit @fed, hopper.tick(edit @kimchi))
     match care_for(hopper, ideal, may_zero) {
       :leave => {}

@@ -143,6 +143,27 @@ test "zeroing holds the skew to a few grams, and short jars are counted" (seed: 
   expect weigher.short == fills.count(fill => fill.actual < 500) and weigher.short < 20
 }
 
+test "hoppers that are due take turns to be zeroed, and each gets its turn" (
+  seed: Int,
+  size: HopperCount,
+) {
+  // With nothing sticking, no scale is ever far enough off to go out of turn.
+  var weigher = Weigher(Ring(size, Kimchi(seed, stickiness: 0)), jar_wait: 2s)
+  var zeroed = Set<Int>()
+  weigher.target = jar
+  while weigher.finished() < 200 {
+    if weigher.waiting.is_empty() { _ = weigher.signal() }
+    _ = weigher.tick()
+    expect weigher.ring.hoppers.count(hopper => hopper.phase is :zeroing) <= 1
+    if weigher.ring.hoppers.find_where(hopper => hopper.phase is :zeroing) is some(index) {
+      expect weigher.ring.hoppers[index].drops >= 6
+      zeroed.add(index)
+    }
+  }
+
+  expect zeroed.size == size
+}
+
 test "scales that large jars have skewed are zeroed before they weigh small ones" (seed: Int) {
   var weigher = weigher_for(Target { label: 5000, aim: 5050, upper: 5200 }, seed)
   _ = weigher.pack(100)
