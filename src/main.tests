@@ -75,6 +75,32 @@ test "a ready jar is filled, and the books show it" with scenarios {
   })
 }
 
+test "a client's own books agree with stats, mass and hoppers" with scenarios {
+  with_server(["--stickiness", "40"], () => {
+    start_packing()
+    var fills = List<Text>()
+    for _ in 0..30 { fills.push(send("a", "ready\n")) }
+    wait(10s)
+
+    short = fills.count(fill => grams(fill, "actual") < 500)
+    giveaway = fills.sum(fill => grams(fill, "measured") - 500)
+    expect send("a", "stats\n")
+      == "stats signaled=30 filled=30 missed=0 waiting=0 giveaway={giveaway} short={short}\n"
+
+    // A scale at rest shows all that's in its hopper, less its tare.
+    reply = send("a", "hoppers\n")
+    hoppers = reply.lines()[1..]
+    expect reply.count("phase=settled") == 14
+    stuck = hoppers.sum(line => grams(line, "residue"))
+    held = hoppers.sum(line => grams(line, "reading") + grams(line, "tare")) - stuck
+
+    mass = send("a", "mass\n")
+    packed = fills.sum(fill => grams(fill, "actual"))
+    reworked = grams(mass, "fed") - packed - held - stuck
+    expect mass.ends_with(" packed={packed} reworked={reworked} held={held} stuck={stuck}\n")
+  })
+}
+
 test "a missed jar is told why" with scenarios {
   with_server(["--jar-wait", "0s"], () => {
     _ = send("a", "target 500 505 520\n")

@@ -47,6 +47,11 @@ pub fn Ring.held(self) -> Grams { @hoppers.sum(hopper => hopper.contents) }
 // What's stuck to their walls.
 pub fn Ring.stuck(self) -> Grams { @hoppers.sum(hopper => hopper.residue) }
 
+// The five weights that `mass` shows add up.
+pub proof fn books_balance(ring: Ring) {
+  claim ring.fed == ring.packed + ring.reworked + ring.held() + ring.stuck()
+}
+
 pub fn Ring.offers(self) -> List<Portion?> {
   claim never panics
   claim result.size == @hoppers.size

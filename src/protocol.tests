@@ -1,0 +1,61 @@
+// Each test gives every field a value of its own, so that no two can be swapped unnoticed.
+import ./kimchi { Kimchi }
+import ./ring { Fill }
+import ./weigher { Miss }
+
+const jar = Target { label: 500, aim: 505, upper: 520 }
+
+test "a fill's line numbers the hoppers from 1" {
+  fill = Fill { hoppers: [0, 9, 13], measured: 505.1, actual: 503.4 }
+  expect report_line(Report { jar: 7, target: jar, outcome: :filled(fill) })
+    == "fill jar=7 label=500.0 measured=505.1 giveaway=5.1 actual=503.4 hoppers=1,10,14\n"
+}
+
+test "a miss's line says what had settled" {
+  miss = Miss { reason: :no_combination, settled: 13, available: 1292.9 }
+  expect report_line(Report { jar: 7, target: jar, outcome: :missed(miss) })
+    == "miss jar=7 label=500.0 reason=no_combination settled=13 available=1292.9\n"
+}
+
+// Returns a machine partway through a shift of very sticky kimchi.
+fn busy_weigher() -> Weigher {
+  var machine = Weigher(Ring(8, Kimchi(1, stickiness: 40)), jar_wait: 0s)
+  machine.target = jar
+  for _ in 0..100 { _ = machine.signal() }
+  while machine.finished() < 95 { _ = machine.tick() }
+  machine
+}
+
+test "stats puts each count under its own name" {
+  machine = busy_weigher()
+  expect Set.of([100, 5, machine.filled, machine.missed, machine.short]).size == 5
+  expect stats_line(machine)
+    == "stats signaled=100 filled={machine.filled} missed={machine.missed} waiting=5"
+      + " giveaway={machine.giveaway} short={machine.short}\n"
+}
+
+test "mass puts each weight under its own name" {
+  ring = busy_weigher().ring
+  loose = ring.hoppers.sum(hopper => hopper.contents)
+  on_walls = ring.hoppers.sum(hopper => hopper.residue)
+  expect Set.of([ring.fed, ring.packed, ring.reworked, loose, on_walls]).size == 5
+  expect mass_line(ring)
+    == "mass fed={ring.fed} packed={ring.packed} reworked={ring.reworked}"
+      + " held={loose} stuck={on_walls}\n"
+}
+
+test "hoppers puts each value under its own name" {
+  ring = busy_weigher().ring
+  expect ring.hoppers.any(hopper => hopper.tare != hopper.residue and hopper.waited > 0)
+
+  reply = hopper_lines(ring)
+  lines = reply.lines()
+  expect lines.size == 9 and lines[0] == "hoppers count=8"
+  for index, hopper in ring.hoppers {
+    reading = hopper.contents + hopper.residue - hopper.tare + hopper.swing
+    expect lines[index + 1]
+      == "hopper number={index + 1} phase={hopper.phase.name} reading={reading}"
+        + " waited={hopper.waited} drive={hopper.feeder.drive / 10}"
+        + " tare={hopper.tare} residue={hopper.residue}"
+  }
+}
