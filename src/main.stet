@@ -21,14 +21,17 @@ data Options is cli.Cli {
 }
 
 // The exit code is 2 for a bad option, and 1 for any other failure.
-fn main() {
+fn main() { serve(talk.options, state.usual_max_reports) }
+
+// Tests pass smaller limits than main does, so that they can reach them.
+fn serve(connections: listener.Options, max_reports: Size) {
   options = cli.read<Options>("weigher")
   ring = Ring(options.hoppers, Kimchi(options.seed, options.stickiness))
-  with Shared = state.new(Weigher(ring, options.jar_wait)) {
+  with Shared = state.new(Weigher(ring, options.jar_wait), max_reports) {
     has_listened = listener.serve(
       options.listen.host,
       options.listen.port,
-      talk.options,
+      connections,
       port => Console.line("listening on {options.listen.line_with_port(port)}"),
       talk.handle_connection,
       talk.send_goodbye,

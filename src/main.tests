@@ -1,7 +1,7 @@
 // These tests run the real main on a simulated network and clock, so a wait takes no time and a
 // race can be repeated.
 import tasks
-import server/scenarios { checkpoint, close, send_sigterm, wait, write_bytes }
+import server/scenarios { checkpoint, close, send_sigterm, wait, write_bytes, write_bytes_until }
 import ./target { Grams }
 
 // Starts the server, and runs `scenario` against it.
@@ -9,10 +9,30 @@ fn with_server(flags: [Str] = [], scenario: fn()) {
   scenarios.run(main, settings: ["--listen", "127.0.0.1:8090"] + flags, scenario)
 }
 
+// Is like main, but has room for only 3 clients and 20 reports.
+fn small_main() -> u8 {
+  serve(listener.Options { ..talk.options, max_connections: 3 }, max_reports: 20) catch _ {
+    return 2
+  }
+
+  0
+}
+
+fn with_small_server(flags: [Str] = [], scenario: fn()) {
+  scenarios.run(small_main, settings: ["--listen", "127.0.0.1:8090"] + flags, scenario)
+}
+
 // Sends text on the named connection, which stays open, and returns what arrives within five
 // seconds.
 fn send(connection: Str, text: Str) -> Text {
   write_bytes(connection, text, 5s).bytes().utf8_lossy()
+}
+
+// The same, but it waits for as long as it takes to get `count` lines.
+fn send_for_lines(connection: Str, text: Str, count: Size) -> Text {
+  write_bytes_until(connection, text, 5m, reply => reply.bytes().utf8_lossy().count("\n") >= count)
+    .bytes()
+    .utf8_lossy()
 }
 
 // Returns the value of `name=value` in a reply.
@@ -155,6 +175,63 @@ test "a watcher sees each later jar once, in order" with scenarios {
 
     reply = write_bytes("screen", "ready\n", 1s)
     expect reply.bytes() == "error bad_command\n" and reply.is_closed()
+  })
+}
+
+test "a full line refuses a new jar, and answers all 100 that are in it" with scenarios {
+  with_server(() => {
+    // Nothing has settled yet, so no jar leaves while the line fills.
+    _ = send("a", "target 500 505 520\n")
+    replies = tasks.map_index(101, i => send_for_lines("client-{i}", "ready\n", 1))
+    expect replies.count(reply => reply == "error line_full\n") == 1
+    for jar in 1..=100 {
+      expect replies.count(reply => reply.contains(" jar={jar} ")) == 1
+    }
+
+    // The refused signal took no number, and its client can try again.
+    refused = replies.find("error line_full\n") else panic("nobody was refused")
+    close("client-{refused}")
+    expect send("client-{refused}", "ready\n").starts_with("fill jar=101 ")
+  })
+}
+
+test "a full server turns a new client away, until another leaves" with scenarios {
+  with_small_server(() => {
+    for name in ["a", "b", "c"] { expect send(name, "target\n") == "error no_target\n" }
+    reply = write_bytes("d", "target 500 505 520\n", 5s)
+    expect reply.bytes() == "error too_many_clients\n" and reply.is_closed()
+
+    expect send("a", "target\n") == "error no_target\n"
+    close("a")
+    wait(1s)
+    expect send("e", "target\n") == "error no_target\n"
+  })
+}
+
+test "a repeat of a forgotten jar is refused, and gets no second fill" with scenarios {
+  with_small_server(() => {
+    start_packing()
+    reports = send_for_lines("a", "ready\n".repeat(21), 21)
+    packed = grams(send("a", "mass\n"), "packed")
+    expect send("a", "ready 1\n") == "error forgotten\n"
+    expect send("a", "ready 2\n") == "{reports.lines()[1]}\n"
+    wait(5s)
+    expect grams(send("a", "mass\n"), "packed") == packed
+  })
+}
+
+test "a watcher that falls behind holds nobody up, and is told where it lost track" with scenarios {
+  with_small_server(["--speed", "1000"], () => {
+    _ = send("a", "target 500 505 520\n")
+    _ = send("screen", "watch\n")
+
+    // The screen reads nothing, and these reports are more than its connection holds.
+    reports = send_for_lines("a", "ready\n".repeat(1000), 1000)
+    expect reports.lines().size == 1000
+
+    reply = write_bytes("screen", "", 5s)
+    seen = reply.bytes().utf8_lossy().strip_suffix("error forgotten\n") else panic("it wasn't told")
+    expect seen.ends_with("\n") and reports.starts_with(seen) and reply.is_closed()
   })
 }
 

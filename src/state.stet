@@ -4,7 +4,7 @@ import shared_state { Queue, SharedState, Tx, Visitor }
 import tasks
 import ./weigher { Report, Weigher, tick_time }
 
-const max_reports = 10_000
+pub const usual_max_reports = 10_000
 
 // This is woken for every jar, and so is a key that's derived from that jar's number.
 pub const jar_finished = tasks.Notify.new()
@@ -17,12 +17,13 @@ pub shared port Shared = SharedState<State>
 pub type State {
   pub weigher: Weigher,
   reports: Queue<Report> = Queue(),  // for the latest jars, in order
+  max_reports: Size = usual_max_reports,
 }
 
 fn State.visit_tables(edit self, edit visitor: Visitor) { @reports.visit(edit visitor) }
 
-pub fn new(take weigher: Weigher) -> SharedState<State> {
-  shared_state.new(State { weigher }, State.visit_tables)
+pub fn new(take weigher: Weigher, max_reports: Size) -> SharedState<State> {
+  shared_state.new(State { weigher, max_reports }, State.visit_tables)
 }
 
 // Returns none if the jar isn't finished, or if it was finished too long ago.
@@ -33,7 +34,7 @@ fn State.tick(edit self, edit tx: Tx) {
   tx.wake_all(jar_finished)
   tx.wake_all(jar_finished.derive(report.jar))
   @reports.push_back(report)
-  if @reports.size() > max_reports { @reports.pop_front() }
+  if @reports.size() > @max_reports { @reports.pop_front() }
 }
 
 // Ticks the machine until the server stops. If this computer can't keep up, the machine runs

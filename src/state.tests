@@ -6,12 +6,12 @@ test "only the latest reports are kept, and a forgotten jar is still never fille
   var state = State { weigher: Weigher(Ring(8, Kimchi(1)), jar_wait: 0s) }, tx = Tx.for_test()
   state.weigher.target = Target { label: 500, aim: 505, upper: 520 }
   expect state.report(1) is none
-  for jar in 1..=max_reports + 1 {
+  for jar in 1..=10_001 {
     _ = state.weigher.signal(jar)
     while state.report(jar) is none { state.tick(edit tx) }
   }
 
   expect state.report(1) is none and state.report(2)?.jar == 2
-  expect state.report(max_reports + 2) is none
+  expect state.report(10_002) is none
   expect state.weigher.signal(1) == 1 and state.weigher.waiting.is_empty()
 }
