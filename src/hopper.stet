@@ -24,6 +24,7 @@ pub type Hopper {
   pub readonly feeder: Feeder,
 }
   claim if @phase is :empty | :discharging | :zeroing { @contents == 0 }
+  claim if @contents == 0 { @waited == 0 }
   claim if @phase is :feeding | :settling { 0 < @goal <= max_upper }
   claim if @phase is not :settling { @swing == 0 }
   claim if @phase is :feeding { @goal > @contents + @residue - @tare }

@@ -86,6 +86,14 @@ pub fn Ring.fill_jar(edit self, target: Target) -> Fill? {
     }
   }
 
+  // Each portion that stays behind has waited for one more jar.
+  claim if result is some(fill) {
+    every index, hopper in before {
+      spec stays = hopper.contents > 0 and not fill.hoppers.has(index)
+      @hoppers[index].waited == if stays { min(hopper.waited + 1, 30) } else { 0 }
+    }
+  }
+
   // If any combination fits, the jar gets one that's at least as good.
   claim every rival: List<Size> {
     if combination.fits(offers, rival, target) {
@@ -165,6 +173,11 @@ pub fn Ring.tick(edit self, target: Target) {
     follows_zeroing_rule(before[index], hopper, ideal_portion(target), is_its_turn)
   }
 
+  // A portion keeps its age until it's dropped, even if it's topped up.
+  claim every index, hopper in @hoppers {
+    hopper.phase is :discharging or hopper.waited == before[index].waited
+  }
+
   ideal = ideal_portion(target)
 
   // Routine zeroing takes one hopper at a time, so that the rest still have combinations to offer.
@@ -193,6 +206,9 @@ pub fn Ring.tick(edit self, target: Target) {
 // all be too light, and four too heavy. So this gathers the oldest portions that stay under the
 // aim, and tops up the lightest of them by what they lack.
 pub fn Ring.break_jam(edit self, target: Target) {
+  claim @hoppers.size == old @hoppers.size
+    and every index, hopper in @hoppers { hopper.waited == (old @hoppers)[index].waited }
+
   if not @hoppers.all(hopper => hopper.phase is :settled) { return }
 
   var gathered = List<Size>(), lacking = target.aim
