@@ -19,7 +19,7 @@ pub type Hopper {
   pub readonly tare: Residue = 0,     // the residue when the scale was last zeroed
   pub readonly drops: Size = 0,       // since it was last zeroed
   pub readonly swing: Swing = 0,      // how far the scale is from where it will come to rest
-  goal: Grams = 0,                    // what the scale should read after the latest feed
+  pub readonly goal: Grams = 0,       // what the scale should read after the latest feed
   pub readonly waited: Wait = 0,      // how many jars were filled while this portion stayed
   pub readonly feeder: Feeder,
 }

@@ -36,3 +36,18 @@ test "residue skews the scale until it's zeroed" {
   hopper.tick_until(:empty, edit kimchi)
   expect not hopper.is_due_for_zero() and hopper.residue == residue and hopper.reading() == 0
 }
+
+test "a feeder is tuned by what the scale reads, residue and all" {
+  var kimchi = Kimchi(1, stickiness: 100), hopper = Hopper(edit kimchi)
+  for _ in 0..3 {
+    var feeder = copy hopper.feeder
+    hopper.start_feeding(125)
+    hopper.tick_until(:settled, edit kimchi)
+    feeder.tune(125, hopper.reading())
+    expect hopper.feeder.drive == feeder.drive
+
+    _ = hopper.discharge(edit kimchi)
+    hopper.tick_until(:empty, edit kimchi)
+    expect hopper.reading() > 0
+  }
+}

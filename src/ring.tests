@@ -83,11 +83,49 @@ test "after a change to smaller jars, heavy portions go to rework" (seed: Int) {
 
 test "a portion that's passed over 30 times goes to rework" {
   var ring = loaded_ring(1)
-  for _ in 1..max_wait { ring.hoppers[3].pass_over() }
+  for _ in 0..29 { ring.hoppers[3].pass_over() }
   ring.tick(jar)
   expect ring.hoppers[3].phase == :settled
 
   ring.hoppers[3].pass_over()
   ring.tick(jar)
   expect ring.hoppers[3].phase == :discharging
+}
+
+test "feeders aim for 70% to 130% of a quarter of the aim" {
+  var ring = Ring(8, Kimchi(1))
+  ring.tick(Target { label: 390, aim: 400, upper: 420 })
+  expect ring.hoppers.map(hopper => hopper.goal) == [70, 100, 130, 85, 115, 70, 100, 130]
+}
+
+test "a portion is kept from 40% of the ideal up to twice the ideal" (seed: Int) {
+  hopper = loaded_ring(seed).hoppers[0]
+  largest_ideal = (hopper.reading() * 100).div(40, :down)
+  expect care_for(hopper, largest_ideal, may_zero: true) == :leave
+  expect care_for(hopper, largest_ideal + 0.1, may_zero: true) == :feed
+
+  smallest_ideal = hopper.reading().div(2, :up)
+  expect care_for(hopper, smallest_ideal, may_zero: true) == :leave
+  expect care_for(hopper, smallest_ideal - 0.1, may_zero: true) == :reject
+}
+
+test "a jam is broken by topping up the lightest of the oldest portions to the aim" (seed: Int) {
+  var ring = loaded_ring(seed)
+  oldest: List<Size> = [2, 5, 9]
+  for index in oldest { ring.hoppers[index].pass_over() }
+  before = ring.hoppers
+
+  // Every other portion weighs more than the 10 g that these three lack.
+  aim = oldest.sum(index => before[index].reading()) + 10
+  ring.break_jam(Target { label: aim - 5, aim, upper: aim + 5 })
+  lightest = oldest.min_by(index => before[index].reading()) else panic("no portions")
+  for index, hopper in ring.hoppers {
+    expect hopper.phase == if index == lightest { :feeding } else { :settled }
+  }
+
+  expect ring.hoppers[lightest].goal == before[lightest].reading() + 10
+
+  // While that one is on its way, there's no jam to break.
+  ring.break_jam(jar)
+  expect ring.hoppers.count(hopper => hopper.phase is :feeding) == 1
 }
