@@ -1,8 +1,11 @@
 // These tests run the real main on a simulated network and clock, so a wait takes no time and a
 // race can be repeated.
 import tasks
-import server/scenarios { checkpoint, close, send_sigterm, wait, write_bytes, write_bytes_until }
-import ./target { Grams }
+import server/scenarios {
+  checkpoint, close, run_command, send_sigterm, wait, write_bytes, write_bytes_until,
+}
+import ./protocol
+import ./target { Grams, Target }
 
 // Starts the server, and runs `scenario` against it.
 fn with_server(flags: [Str] = [], scenario: fn()) {
@@ -49,6 +52,27 @@ test "clients share the target, and a bad one changes nothing" with scenarios {
     expect send("a", "target 500 505 520.5\n") == "target label=500.0 aim=505.0 upper=520.5\n"
     expect send("b", "target 500 490 520\n") == "error bad_target\n"
     expect send("b", "target\r\n") == "target label=500.0 aim=505.0 upper=520.5\n"
+  })
+}
+
+test "a new target applies to later jars, and not to one that's waiting" with scenarios {
+  with_server(() => {
+    _ = send("plant", "target 500 505 520\n")
+    expect write_bytes("a", "ready\n", 100ms).bytes().is_empty()
+    expect send("plant", "target 400 404 416\n") == "target label=400.0 aim=404.0 upper=416.0\n"
+
+    later = send("b", "ready\n")
+    expect later.starts_with("fill jar=2 label=400.0 ") and 400 <= grams(later, "measured") <= 416
+    first = send("a", "")
+    expect first.starts_with("fill jar=1 label=500.0 ") and 500 <= grams(first, "measured") <= 520
+  })
+}
+
+test "a reply isn't held back behind a jar that's waiting" with scenarios {
+  with_server(() => {
+    expect write_bytes("a", "target 500 505 520\nready\n", 100ms).bytes()
+      == "target label=500.0 aim=505.0 upper=520.0\n"
+    expect send("a", "").starts_with("fill jar=1 ")
   })
 }
 
@@ -253,6 +277,69 @@ test "a shutdown lets a waiting jar finish" with scenarios {
     since = checkpoint()
     send_sigterm()
     expect send("a", "").starts_with("fill jar=1 ") and since.exit_codes() == [0]
+  })
+}
+
+test "a shutdown gives up on a jar after about three seconds" with scenarios {
+  with_server(() => {
+    _ = send("plant", "target 500 505 520\n")
+    for i in 0..20 { _ = write_bytes("client-{i}", "ready\n", 1ms) }
+    since = checkpoint()
+    send_sigterm()
+    expect since.exit_codes() == [0] and 3000 <= checkpoint().at - since.at <= 4000
+
+    reply = write_bytes("client-19", "", 1s)
+    expect reply.bytes().is_empty() and reply.is_closed()
+  })
+}
+
+fn time_replies(command: Str, count: Size) -> Int {
+  since = checkpoint()
+  expect send_for_lines("a", "{command}\n".repeat(count), count).lines().size == count
+  checkpoint().at - since.at
+}
+
+// Returns how many milliseconds the machine takes to finish `count` jars. A scene needs some time
+// to read even an instant reply, which is left out.
+fn time_jars(count: Size) -> Int { time_replies("ready", count) - time_replies("stats", 1) }
+
+test "the line moves at 80 jars a minute, times --speed" with scenarios {
+  speed = each(1, 10)
+  with_server(["--speed", "{speed}"], () => {
+    start_packing()
+    expect (time_jars(21) - 15_000 / speed).abs() <= 50
+  })
+}
+
+test "a jar waits for two seconds, unless --jar-wait says otherwise" with scenarios {
+  no_flags: List<Str> = []
+  (flags, wait_ms) = each((no_flags, 2000), (["--jar-wait", "1s"], 1000))
+  with_server(flags, () => {
+    _ = send("a", "target 10000 10000 10000\n")
+    expect wait_ms <= time_jars(1) <= wait_ms + 50
+    expect field(send("a", "stats\n"), "missed") == "1"
+  })
+}
+
+test "--hoppers, --seed and --stickiness set up the ring" with scenarios {
+  with_server(["--hoppers", "9", "--seed", "7", "--stickiness", "60"], () => {
+    var twin = Weigher(Ring(9, Kimchi(7, stickiness: 60)), jar_wait: 2s)
+    twin.target = Target { label: 500, aim: 505, upper: 520 }
+    for _ in 0..100 { _ = twin.tick() }
+    _ = twin.signal()
+    report = twin.tick() else panic("nothing fits")
+
+    start_packing()
+    wait(2s)
+    expect send("a", "ready\n") == protocol.report_line(report)
+  })
+}
+
+test "a bad option exits with 2, and a port that's in use with 1" with scenarios {
+  with_server(() => {
+    option = each("--hoppers 7", "--hoppers 25", "--stickiness 101", "--speed 0", "--speed 1001")
+    expect run_command("--listen 127.0.0.1:8091 {option}").exit_code == 2
+    expect run_command("--listen 127.0.0.1:8090").exit_code == 1
   })
 }
 
