@@ -4,9 +4,9 @@ import shared_state
 import tasks
 import server/listener
 import ./protocol
-import ./state { Shared, jar_finished }
+import ./state { Shared, State, jar_finished }
 import ./target { Grams, Target }
-import ./weigher { JarNumber }
+import ./weigher { JarNumber, Weigher }
 
 const max_line_size = 256
 
@@ -52,6 +52,11 @@ fn last_finished_jar() -> Size { shared_state.read(Shared, state => state.weighe
 
 // Replies when the jar is finished. If the client leaves first, the jar still stays in line.
 fn signal_jar(edit connection: listener.Connection, number: JarNumber?) -> Text {
+  // The report that's looked up is for this signal's jar, however many others finished meanwhile.
+  claim before State.report(_, asked) {
+    last Weigher.signal returned signaled and signaled == asked
+  }
+
   jar = shared_state.change(Shared, (state, _) => state.weigher.signal(number)) catch refusal {
     return "error {refusal.name}\n"
   }

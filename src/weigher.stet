@@ -94,8 +94,10 @@ pub fn Weigher.signal(edit self, number: JarNumber? = none) -> Size fails Refusa
 
 // Moves on by one tick, and returns a report if that finished a jar.
 pub fn Weigher.tick(edit self) -> Report? {
-  // A panic here would end the server. The search's recursion is at most 25 calls deep.
+  // A panic here would end the server, and an endless loop would freeze it. The search's recursion
+  // is at most 25 calls deep.
   claim never panics except [total_is_too_large, "deep recursion"]
+  claim terminates
   claim @signaled == old @signaled and @target == old @target and @jar_wait == old @jar_wait
 
   // A report is for the first jar in line, which then leaves it for good.
