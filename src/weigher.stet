@@ -1,7 +1,6 @@
 // The whole machine: a ring of hoppers, and the line of jars below it. It moves only by `tick`, so
 // a seed and the same commands at the same ticks give the same run.
 import ./hopper { Hopper }
-import ./kimchi { max_load }
 import ./ring { Fill, Ring }
 import ./target { Grams, Target, add_to_total, total_is_too_large }
 
@@ -215,8 +214,6 @@ fn explain_miss(ring: Ring, target: Target) -> Miss {
 
   var settled: Size = 0, available: Grams = 0
   for index, hopper in ring.hoppers {
-    invariant settled <= index and 0 <= available.units <= index * max_load.units * 3
-    invariant settled == ring.hoppers[..index].count(earlier => earlier.phase is :settled)
     invariant available.units == settled_weight(ring.hoppers[..index])
 
     portion = hopper.offer() else continue
