@@ -11,6 +11,7 @@
 3. A ready signal gets at most one fill, even if it's sent again.
 4. Every gram that was fed is in a jar, in the rework bin, in a hopper or stuck to one.
 5. A jar gets the best combination on offer, and is missed only if none fits. It's then told why.
+6. No run of targets and signals can crash the machine, which would lose its books.
 
 ## Other rules
 - The machine moves in ticks of 50 ms, and stands still until it has a target. It finishes at most 80 jars a minute, and a jar's wait starts when it reaches the chute.
@@ -18,7 +19,8 @@
 - Portions are made for the first waiting jar's target, or for the current target if no jar waits.
 - The ideal portion is a quarter of the aim. Feeders aim for 70% to 130% of that, and each corrects an eighth of its error after every portion.
 - A portion under 40% of the ideal is topped up. One that's over twice the ideal, or that was passed over for 30 jars, goes to rework.
-- If a jar is waiting, every hopper has settled and nothing fits, one hopper is topped up to complete a combination.
+- If a jar is waiting, every hopper has settled and nothing fits, the oldest portions that stay under the aim are gathered, and the lightest of them is topped up to complete a combination.
 - A hopper is due for zeroing after six drops. It's zeroed the next time that it empties while no other hopper is zeroing, and the lowest number wins a tie. Until then it stays in use, and nothing limits how long that takes: in 10,000 jars on a full line, a high-numbered hopper reached 18 drops.
 - A hopper that empties with its scale off by more than a tenth of the ideal portion is zeroed at once, even while others are.
+- A hopper's walls hold at most 100 kg of residue. Even the stickiest kimchi in the largest jars has stayed under 20 kg.
 - On SIGTERM, waiting jars get about three seconds to finish. A client whose jar doesn't finish gets no reply.

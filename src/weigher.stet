@@ -40,7 +40,8 @@ pub type Weigher {
   claim @signaled == @filled + @missed + @waiting.size
   claim @short <= @filled
 
-  // A jar's wait starts only when it reaches the chute.
+  // A jar's wait starts only when it reaches the chute, which takes at most 15 ticks.
+  claim @conveyor_ticks <= 15
   claim if @waiting.is_empty() or @conveyor_ticks > 0 { @stood_for == 0s }
 
 pub fn Weigher.new(take ring: Ring, jar_wait: Duration) -> Weigher { Weigher { ring, jar_wait } }
