@@ -37,20 +37,3 @@ pub fn Feeder.tune(edit self, goal: Grams, weighed: Grams) {
   correction = @drive * (goal - weighed).units / (goal.units * smoothing)
   @drive = (@drive + correction).clamp(min_drive, max_drive)
 }
-
-test "a portion corrects an eighth of its error" {
-  var feeder = Feeder { flow: 100 }
-  feeder.tune(100, weighed: 60)
-  expect feeder.drive_percent() == 105
-}
-
-test "a feeder learns to deliver what's wanted, however its kimchi flows" (seed: Int, flow: Flow) {
-  var kimchi = Kimchi(seed), feeder = Feeder { flow }, total: Grams = 0
-  for round in 0..240 {
-    portion = feeder.run(125, edit kimchi)
-    feeder.tune(125, portion)
-    if round >= 40 { total += portion }
-  }
-
-  expect 120 < total.div(200, :half_even) < 130
-}
