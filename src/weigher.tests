@@ -128,6 +128,17 @@ test "even a small ring with narrow limits never jams for good" (seed: Int) {
   expect weigher.pack(50).size == 50
 }
 
+test "a jam of heavy portions left from larger jars is cleared in time for the jar" {
+  var weigher = Weigher(Ring(8, Kimchi(321)), jar_wait: 2s)
+  weigher.target = jar
+  _ = weigher.run_for(5s)
+
+  // Any two of the portions that are kept weigh less than 300 g, and any three more than 312 g.
+  weigher.target = Target { label: 300, aim: 303, upper: 312 }
+  _ = weigher.run_for(10s)
+  expect weigher.pack(1).size == 1
+}
+
 test "with nothing sticking, a jar gets exactly what was measured" (seed: Int) {
   var weigher = Weigher(Ring(14, Kimchi(seed, stickiness: 0)), jar_wait: 2s)
   weigher.target = jar
