@@ -117,7 +117,10 @@ pub fn Ring.fill_jar(edit self, target: Target) -> Fill? {
   Fill { hoppers: chosen.hoppers, measured: chosen.total, actual }
 }
 
-fn ideal_portion(target: Target) -> Grams { target.aim.div(portions_per_jar, :half_even) }
+pub fn ideal_portion(target: Target) -> Grams { target.aim.div(portions_per_jar, :half_even) }
+
+// Such a portion goes to rework as it settles, before a jar can get it.
+pub fn is_too_heavy(weight: Grams, ideal: Grams) -> Bool { weight > ideal * 2 }
 
 // Feeders aim for different sizes. If all portions were alike, the totals of three, four and five
 // would bunch up with gaps between them, and a few heavy ones could put the aim in a gap.
@@ -135,7 +138,7 @@ fn care_for(hopper: Hopper, ideal: Grams, may_zero: Bool) -> Care {
     :empty if hopper.reading().abs() * 10 > ideal => :zero
     :empty if may_zero and hopper.is_due_for_zero() => :zero
     :empty => :feed
-    :settled if hopper.reading() > ideal * 2 or hopper.waited == max_wait => :reject
+    :settled if is_too_heavy(hopper.reading(), ideal) or hopper.waited == max_wait => :reject
     :settled if hopper.reading() * 5 < ideal * 2 => :feed
     :settled | :feeding | :settling | :discharging | :zeroing => :leave
   }

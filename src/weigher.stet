@@ -167,6 +167,11 @@ pub fn Weigher.tick(edit self) -> Report? {
   claim before Ring.tick(_, used) { used == wanted }
   claim before Ring.break_jam(_, used) { used == wanted and Ring.fill_jar returned none }
 
+  // No feeder aims for a portion that would only go to rework.
+  claim before Hopper.start_feeding(_, goal) {
+    wanted is some(used) and not ring.is_too_heavy(goal, ring.ideal_portion(used))
+  }
+
   // The machine stands still until it has a target.
   target = try (@waiting.first() else @target)
   @ring.tick(target)
