@@ -19,7 +19,7 @@
 - Portions are made for the first waiting jar's target, or for the current target if no jar waits.
 - The ideal portion is a quarter of the aim. Feeders aim for 70% to 130% of that, and each corrects an eighth of its error after every portion.
 - A portion under 40% of the ideal is topped up. One that's over twice the ideal, or that was passed over for 30 jars, goes to rework.
-- If a jar is waiting, every hopper has settled and nothing fits, the oldest portions that stay under the aim are gathered, and the lightest of them is topped up to complete a combination.
+- If a jar is waiting, every hopper has settled and nothing fits, the oldest portions that stay under the aim are gathered, and the lightest of them is topped up to complete a combination. If that would take it over twice the ideal, it goes to rework instead.
 - A hopper is due for zeroing after six drops. It's zeroed the next time that it empties while no other hopper is zeroing, and the lowest number wins a tie. Until then it stays in use, and nothing limits how long that takes: in 10,000 jars on a full line, a high-numbered hopper reached 18 drops.
 - A hopper that empties with its scale off by more than a tenth of the ideal portion is zeroed at once, even while others are.
 - A hopper's walls hold at most 100 kg of residue. Even the stickiest kimchi in the largest jars has stayed under 20 kg.

@@ -207,10 +207,12 @@ pub fn Ring.tick(edit self, target: Target) {
 
 // Call this when nothing fits. If every hopper has settled, waiting won't help: three portions may
 // all be too light, and four too heavy. So this gathers the oldest portions that stay under the
-// aim, and tops up the lightest of them by what they lack.
+// aim, and tops up the lightest of them by what they lack. If that would make it too heavy to keep,
+// it goes to rework now, to make room for a fresh portion.
 pub fn Ring.break_jam(edit self, target: Target) {
-  claim @hoppers.size == old @hoppers.size
-    and every index, hopper in @hoppers { hopper.waited == (old @hoppers)[index].waited }
+  claim @hoppers.size == old @hoppers.size and every index, hopper in @hoppers {
+    hopper.phase is :discharging or hopper.waited == (old @hoppers)[index].waited
+  }
 
   if not @hoppers.all(hopper => hopper.phase is :settled) { return }
 
@@ -228,5 +230,10 @@ pub fn Ring.break_jam(edit self, target: Target) {
   }
 
   lightest = gathered.min_by(index => @hoppers[index].reading()) else return
-  @hoppers[lightest].start_feeding(@hoppers[lightest].reading() + lacking)
+  goal = @hoppers[lightest].reading() + lacking
+  if is_too_heavy(goal, ideal_portion(target)) {
+    add_to_total(edit @reworked, @hoppers[lightest].discharge(edit @kimchi))
+  } else {
+    @hoppers[lightest].start_feeding(goal)
+  }
 }

@@ -129,3 +129,17 @@ test "a jam is broken by topping up the lightest of the oldest portions to the a
   ring.break_jam(jar)
   expect ring.hoppers.count(hopper => hopper.phase is :feeding) == 1
 }
+
+test "a jam's portion goes to rework as it is, if a top-up would make it too heavy" {
+  // These weigh 95.4 g to 150.7 g. The first two lack 60.6 g, and 95.4 + 60.6 is over half the aim.
+  smaller = Target { label: 300, aim: 303, upper: 312 }
+  var ring = Ring(8, Kimchi(321))
+  ring.rest(jar)
+  ring.rest(smaller)
+  before = ring
+
+  ring.break_jam(smaller)
+  expect ring.hoppers[0].phase == :discharging
+    and ring.hoppers[1..].all(hopper => hopper.phase is :settled)
+  expect ring.reworked - before.reworked == before.hoppers[0].load() - ring.hoppers[0].residue
+}
