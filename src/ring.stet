@@ -214,10 +214,22 @@ pub fn Ring.break_jam(edit self, target: Target) {
     hopper.phase is :discharging or hopper.waited == (old @hoppers)[index].waited
   }
 
+  // A ring that's at rest doesn't stay that way, or nothing would ever fit.
+  claim if (old @hoppers).all(
+    hopper => hopper.phase is :settled and hopper.reading() < target.aim
+  ) {
+    @hoppers.any(hopper => hopper.phase is :feeding | :discharging)
+  }
+
   if not @hoppers.all(hopper => hopper.phase is :settled) { return }
 
   var gathered = List<Size>(), lacking = target.aim
-  for index in List.filled_by(@hoppers.size, i => i).sorted_by(i => -@hoppers[i].waited) {
+  oldest_first = List.filled_by(@hoppers.size, i => i).sorted_by(i => -@hoppers[i].waited)
+  for place, index in oldest_first {
+    invariant if gathered.is_empty() {
+      lacking == target.aim and (place == 0 or @hoppers[oldest_first[0]].reading() >= target.aim)
+    }
+
     invariant 0 < lacking <= target.aim
     invariant every other in gathered {
       other < @hoppers.size and @hoppers[other].reading() + lacking <= target.aim

@@ -138,6 +138,9 @@ pub fn Weigher.tick(edit self) -> Report? {
     if chosen is not none { result is not none }
   }
 
+  // If it finds nothing, the ring gets a chance to clear a jam.
+  claim after Ring.fill_jar(_, _) returned none { Ring.break_jam called }
+
   // A jar is missed only once it has stood for its whole wait, and it stands no longer than that.
   claim if result?.outcome is some(:missed(_)) { old @stood_for >= @jar_wait }
   claim if is_under_chute and result is none {
