@@ -52,6 +52,10 @@ fn last_finished_jar() -> Size { shared_state.read(Shared, state => state.weighe
 
 // Replies when the jar is finished. If the client leaves first, the jar still stays in line.
 fn signal_jar(edit connection: listener.Connection, number: JarNumber?) -> Text {
+  // A signal makes one change at most, and keeps the number that marks it as a repeat.
+  claim shared_state.change.calls.size <= 1
+  claim before Weigher.signal(_, passed) { passed == number }
+
   // The report that's looked up is for this signal's jar, however many others finished meanwhile.
   claim before State.report(_, asked) {
     last Weigher.signal returned signaled and signaled == asked
