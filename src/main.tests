@@ -280,6 +280,20 @@ test "a shutdown lets a waiting jar finish" with scenarios {
   })
 }
 
+test "a watcher sees the jars that finish during a shutdown" with scenarios {
+  with_server(() => {
+    expect send("screen", "watch\n") == "watching next=1\n"
+    _ = send("plant", "target 500 505 520\n")
+    for i in 0..3 { _ = write_bytes("client-{i}", "ready\n", 1ms) }
+    since = checkpoint()
+    send_sigterm()
+    expect since.exit_codes() == [0]
+
+    fills = List.filled_by(3, i => send("client-{i}", ""))
+    expect fills.all(fill => fill.starts_with("fill ")) and send("screen", "") == fills.join("")
+  })
+}
+
 test "a shutdown gives up on a jar after about three seconds" with scenarios {
   with_server(() => {
     _ = send("plant", "target 500 505 520\n")
