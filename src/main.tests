@@ -294,6 +294,32 @@ test "a watcher sees the jars that finish during a shutdown" with scenarios {
   })
 }
 
+type Burst = Int where 0 <= it <= 4
+
+test "a watcher gets every report that a client does, whenever the server stops" (
+  bursts: [Burst; 4],
+  ticks_before_stop: u8,
+  is_fast: Bool,
+) with scenarios {
+  with_server(["--speed", if is_fast { "3" } else { "1" }], () => {
+    _ = send("screen", "watch\n")
+    _ = send("plant", "target 500 505 520\n")
+    var replies = ""
+    for i, burst in bursts {
+      replies.add(write_bytes("client-{i}", "ready\n".repeat(burst), 1ms).bytes().utf8_lossy())
+    }
+
+    wait(weigher.tick_time * ticks_before_stop)
+    since = checkpoint()
+    send_sigterm()
+    expect since.exit_codes() == [0]
+
+    for i in 0..bursts.size { replies.add(send("client-{i}", "")) }
+    watched = send("screen", "")
+    expect watched.lines().sorted() == replies.lines().sorted()
+  })
+}
+
 test "a shutdown gives up on a jar after about three seconds" with scenarios {
   with_server(() => {
     _ = send("plant", "target 500 505 520\n")
