@@ -23,4 +23,4 @@
 - A hopper is due for zeroing after six drops. It's zeroed the next time that it empties while no other hopper is zeroing, and the lowest number wins a tie. Until then it stays in use, and nothing limits how long that takes: in 10,000 jars on a full line, a high-numbered hopper reached 18 drops.
 - A hopper that empties with its scale off by more than a tenth of the ideal portion is zeroed at once, even while others are.
 - A hopper's walls hold at most 100 kg of residue. Even the stickiest kimchi in the largest jars has stayed under 20 kg.
-- On SIGTERM, waiting jars get about three seconds to finish. A client whose jar doesn't finish gets no reply.
+- On SIGTERM, no new jar joins the line. Those in it get about three seconds to finish, and watchers get their reports. A client whose jar doesn't finish, or doesn't join, gets no reply.

@@ -35,7 +35,9 @@ fn serve(connections: listener.Options, max_reports: Size) {
       port => Console.line("listening on {options.listen.line_with_port(port)}"),
       talk.handle_connection,
       talk.send_goodbye,
-      background: () => state.run_machine(options.speed),
+      background: () => {
+        _ = tasks.all(() => state.run_machine(options.speed), talk.wake_watchers_at_shutdown)
+      },
     )
     if not has_listened { tasks.quit(1) }
   }

@@ -391,8 +391,23 @@ test "a bad line closes the connection" with scenarios {
   })
 }
 
-test "a shutdown doesn't wait for an idle client" with scenarios {
+test "a shutdown starts no new jar, but still answers a repeat" with scenarios {
   with_server(() => {
+    _ = send("plant", "target 500 505 520\n")
+    expect write_bytes("a", "ready\nready 1\nready 2\n{each("ready", "ready 3")}\n", 1ms)
+      .bytes()
+      .is_empty()
+    expect write_bytes("b", "ready\n", 1ms).bytes().is_empty()
+    since = checkpoint()
+    send_sigterm()
+    expect since.exit_codes() == [0]
+    expect send("a", "").lines().map(report => field(report, "jar")) == ["1", "1", "2"]
+  })
+}
+
+test "a shutdown doesn't wait for an idle client, or a watcher of an empty line" with scenarios {
+  with_server(() => {
+    expect send("screen", "watch\n") == "watching next=1\n"
     expect send("a", "target\n") == "error no_target\n"
     since = checkpoint()
     send_sigterm()

@@ -50,6 +50,8 @@ fn set_target(label: Grams, aim: Grams, upper: Grams) -> Text {
 
 fn last_finished_jar() -> Size { shared_state.read(Shared, state => state.weigher.finished()) }
 
+fn last_signaled_jar() -> Size { shared_state.read(Shared, state => state.weigher.signaled) }
+
 // Replies when the jar is finished. If the client leaves first, the jar still stays in line.
 fn signal_jar(edit connection: listener.Connection, number: JarNumber?) -> Text {
   // A signal makes one change at most, and keeps the number that marks it as a repeat.
@@ -60,6 +62,10 @@ fn signal_jar(edit connection: listener.Connection, number: JarNumber?) -> Text 
   claim before State.report(_, asked) {
     last Weigher.signal returned signaled and signaled == asked
   }
+
+  // No jar joins the line during a shutdown, so that a watcher can tell which report is the last.
+  is_repeat = number is some(repeated) and repeated <= last_signaled_jar()
+  if listener.is_draining() and not is_repeat { fail listener.EndReason.draining }
 
   jar = shared_state.change(Shared, (state, _) => state.weigher.signal(number)) catch refusal {
     return "error {refusal.name}\n"
@@ -81,14 +87,29 @@ fn watch(edit connection: listener.Connection) {
   connection.send("watching next={sent + 1}\n")
   connection.idle_timeout = forever  // TCP keepalive drops a watcher that has gone.
   loop {
-    connection.mark_idle()
-    line = connection.read_line_or(max_line_size, jar_finished, () => last_finished_jar() > sent)
+    // A watcher isn't marked as idle, since a shutdown would then drop it while jars still finish.
+    line = connection.read_line_or(
+      max_line_size,
+      jar_finished,
+      () => last_finished_jar() > sent or is_last_jar(sent),
+    )
     if line is not none { return connection.send("error bad_command\n") }
+    if is_last_jar(sent) { return }
 
     sent += 1
     report = shared_state.read(Shared, state => state.report(sent))
       else return connection.send("error forgotten\n")
     connection.send(protocol.report_line(report))
+  }
+}
+
+// Returns true if the server is shutting down, and no jar comes after this one.
+fn is_last_jar(jar: Size) -> Bool { listener.is_draining() and jar == last_signaled_jar() }
+
+// A shutdown doesn't wake the watchers, and would wait for them even if no jar were in line.
+pub fn wake_watchers_at_shutdown() {
+  while tasks.sleep(100ms) is :woke {
+    if listener.is_draining() { return jar_finished.wake_all() }
   }
 }
 
