@@ -328,8 +328,121 @@ test "a shutdown gives up on a jar after about three seconds" with scenarios {
     send_sigterm()
     expect since.exit_codes() == [0] and 3000 <= checkpoint().at - since.at <= 4000
 
-    reply = write_bytes("client-19", "", 1s)
-    expect reply.bytes().is_empty() and reply.is_closed()
+    expect last_words("client-19").starts_with("miss jar=20 label=500.0 reason=shutdown ")
+  })
+}
+
+// Sends text whose reply isn't due yet.
+fn send_ahead(connection: Str, text: Str) {
+  expect write_bytes(connection, text, 1ms).bytes().is_empty()
+}
+
+// Sends SIGTERM, and returns how many milliseconds the server takes to exit without complaint.
+fn stop_cleanly() -> Int {
+  since = checkpoint()
+  send_sigterm()
+  expect since.exit_codes() == [0] and since.log_lines().is_empty()
+  checkpoint().at - since.at
+}
+
+// Returns what's still unread on a connection that the server has closed.
+fn last_words(connection: Str) -> Text {
+  reply = write_bytes(connection, "", 1s)
+  expect reply.is_closed()
+  reply.bytes().utf8_lossy()
+}
+
+// Starts a watcher and the hoppers, and then has one client signal each of `count` jars.
+fn line_up_jars(count: Size) {
+  expect send("screen", "watch\n") == "watching next=1\n"
+  _ = send("plant", "target 500 505 520\n")
+  wait(2s)
+  for jar in 1..=count { send_ahead("client-{jar}", "ready {jar}\n") }
+}
+
+test "a shutdown reports every jar that it leaves unfilled" with scenarios {
+  count = each(8, 100)
+  with_server(() => {
+    line_up_jars(count)
+    expect 3000 <= stop_cleanly() <= 3200
+
+    reports = List.filled_by(count, i => last_words("client-{i + 1}"))
+    expect last_words("screen") == reports.join("")
+    fills = reports.count(report => report.starts_with("fill "))
+    expect 4 <= fills <= 5
+    for i, report in reports {
+      expect report.lines().size == 1
+        and report.starts_with(
+          if i < fills {
+            "fill jar={i + 1} label=500.0 "
+          } else {
+            "miss jar={i + 1} label=500.0 reason=shutdown "
+          }
+        )
+    }
+  })
+}
+
+test "a shutdown's misses each have their own label, and describe the same ring" with scenarios {
+  with_server(() => {
+    line_up_jars(7)
+    _ = send("plant", "target 300 303 312\n")
+    send_ahead("client-8", "ready 8\n")
+    _ = stop_cleanly()
+
+    seventh = last_words("client-7")
+    ring = "settled={field(seventh, "settled")} available={field(seventh, "available")}\n"
+    expect seventh == "miss jar=7 label=500.0 reason=shutdown {ring}"
+    expect last_words("client-8") == "miss jar=8 label=300.0 reason=shutdown {ring}"
+  })
+}
+
+// Starts a watcher, and signals a jar that nothing fits. Another client then repeats its number.
+fn signal_hopeless_jar(signals: Str = "ready\n") {
+  expect send("screen", "watch\n") == "watching next=1\n"
+  _ = send("a", "target 10000 10000 10000\n")
+  send_ahead("a", signals)
+  send_ahead("b", "ready 1\n")
+}
+
+test "a shutdown's miss goes to a repeat too, and no jar follows it" with scenarios {
+  with_server(["--hoppers", "8", "--jar-wait", "60s"], () => {
+    signal_hopeless_jar(each("ready\n", "ready\nready\n"))
+    expect 3000 <= stop_cleanly() <= 3200
+
+    miss = last_words("screen")
+    expect miss.starts_with("miss jar=1 label=10000.0 reason=shutdown ") and miss.lines().size == 1
+    expect last_words("a") == miss and last_words("b") == miss
+  })
+}
+
+test "a watcher gets a shutdown's miss even if the jar's clients have left" with scenarios {
+  with_server(["--hoppers", "8", "--jar-wait", "60s"], () => {
+    signal_hopeless_jar()
+    close("a")
+    close("b")
+    expect 3000 <= stop_cleanly() <= 3200
+
+    miss = last_words("screen")
+    expect miss.starts_with("miss jar=1 label=10000.0 reason=shutdown ") and miss.lines().size == 1
+  })
+}
+
+test "a jar whose own wait runs out during a shutdown keeps its usual reason" with scenarios {
+  with_server(["--hoppers", "8"], () => {
+    signal_hopeless_jar()
+    expect 2000 <= stop_cleanly() <= 2200
+
+    miss = last_words("screen")
+    expect miss.starts_with("miss jar=1 label=10000.0 reason=no_combination ")
+    expect miss.lines().size == 1 and last_words("a") == miss and last_words("b") == miss
+  })
+}
+
+test "a shutdown with no jar in line is quick, and reports nothing" with scenarios {
+  with_server(() => {
+    line_up_jars(0)
+    expect stop_cleanly() <= 200 and last_words("screen") == ""
   })
 }
 
