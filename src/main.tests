@@ -446,6 +446,79 @@ test "a shutdown with no jar in line is quick, and reports nothing" with scenari
   })
 }
 
+// A client that signals a jar of its own, or else repeats the number of the latest one.
+data Client { jar: JarKind?, leaves: Bool }
+
+table JarKind | target: Str         | label: Str {
+  usual       | "500 505 520"       | "500.0"
+  small       | "300 303 312"       | "300.0"
+  hopeless    | "10000 10000 10000" | "10000.0"
+}
+
+// The plant keeps its own list of jars, and needs to know what became of each.
+test "each jar gets one true report, which all are told, whenever the server stops" (
+  clients: [Client; 8],
+  wait_ticks: u8,
+  ticks_before_stop: u8,
+  is_fast: Bool,
+) with scenarios {
+  jar_wait = weigher.tick_time * wait_ticks
+  with_server(["--speed", if is_fast { "3" } else { "1" }, "--jar-wait", "{jar_wait}"], () => {
+    _ = send("screen", "watch\n")
+    var jars = List<JarKind>(), asked_for = List<Size>(), heard = List<Text>()
+    for i, client in clients {
+      if client.jar is not none or jars.is_empty() {
+        kind = client.jar else :usual
+        jars.push(kind)
+        _ = send("plant", "target {kind.target}\n")
+      }
+
+      asked_for.push(jars.size)
+      heard.push(write_bytes("client-{i}", "ready {jars.size}\n", 1ms).bytes().utf8_lossy())
+      if client.leaves { close("client-{i}") }
+    }
+
+    // The clerk is shown the books once the last jar is finished.
+    var books = write_bytes("clerk", "ready {jars.size}\nstats\nmass\n", 1ms).bytes().utf8_lossy()
+    wait(weigher.tick_time * (ticks_before_stop / 4))
+    elapsed_ms = stop_cleanly()
+    expect elapsed_ms <= 3200
+
+    watched = last_words("screen")
+    reports = watched.lines()
+    expect reports.size == jars.size
+    for i, client in clients {
+      if not client.leaves {
+        expect heard[i] + last_words("client-{i}") == "{reports[asked_for[i] - 1]}\n"
+      }
+    }
+
+    var has_given_up = false
+    for i, report in reports {
+      expect field(report, "jar") == "{i + 1}" and field(report, "label") == jars[i].label
+      has_given_up = has_given_up or report.contains("reason=shutdown")
+      if has_given_up {
+        expect field(report, "reason") == "shutdown" and elapsed_ms >= 3000
+      } else if report.starts_with("miss ") {
+        is_too_little = grams(report, "available") < grams(report, "label")
+        expect field(report, "reason")
+          == if is_too_little { "too_little_settled" } else { "no_combination" }
+      }
+    }
+
+    books.add(last_words("clerk"))
+    [_, stats, mass] = books.lines() else panic("the clerk got {books}")
+    fills = reports.filter(report => report.starts_with("fill "))
+    expect stats.starts_with(
+      "stats signaled={jars.size} filled={fills.size} missed={jars.size - fills.size} waiting=0 "
+    )
+    packed = fills.sum(fill => grams(fill, "actual"))
+    expect grams(mass, "packed") == packed
+    expect grams(mass, "fed")
+      == packed + grams(mass, "reworked") + grams(mass, "held") + grams(mass, "stuck")
+  })
+}
+
 fn time_replies(command: Str, count: Size) -> Int {
   since = checkpoint()
   expect send_for_lines("a", "{command}\n".repeat(count), count).lines().size == count
