@@ -36,7 +36,7 @@ fn serve(connections: listener.Options, max_reports: Size) {
       talk.handle_connection,
       talk.send_goodbye,
       background: () => {
-        _ = tasks.all(() => state.run_machine(options.speed), talk.wake_watchers_at_shutdown)
+        _ = tasks.all(() => state.run_machine(options.speed), talk.wind_down_at_shutdown)
       },
     )
     if not has_listened { tasks.quit(1) }

@@ -30,7 +30,15 @@ pub fn new(take weigher: Weigher, max_reports: Size) -> SharedState<State> {
 pub fn State.report(self, jar: Size) -> Report? { @reports.get(jar - (try @reports.first()).jar) }
 
 fn State.tick(edit self, edit tx: Tx) {
-  report = @weigher.tick() else return
+  if @weigher.tick() is some(report) { @publish(edit tx, report) }
+}
+
+pub fn State.give_up_line(edit self, edit tx: Tx) {
+  for report in @weigher.give_up_line() { @publish(edit tx, report) }
+}
+
+// Saves a report, and wakes the clients that are waiting for it.
+fn State.publish(edit self, edit tx: Tx, take report: Report) {
   tx.wake_all(jar_finished)
   tx.wake_all(jar_finished.derive(report.jar))
   @reports.push_back(report)

@@ -10,9 +10,12 @@ import ./weigher { JarNumber, Weigher }
 
 const max_line_size = 256
 
+// How long the jars in line have to finish after SIGTERM, in real time.
+const shutdown_grace = 3s
+
 pub const options: listener.Options = listener.Options {
   files_per_connection: 0,
-  shutdown_timeout: 4s,
+  shutdown_timeout: shutdown_grace + 1s,  // Connections are cut off 0.6 s before this.
   limits: tasks.Limits { cpu: :per_slice(10s), memory: 1 << 20 },
 }
 
@@ -106,10 +109,17 @@ fn watch(edit connection: listener.Connection) {
 // Returns true if the server is shutting down, and no jar comes after this one.
 fn is_last_jar(jar: Size) -> Bool { listener.is_draining() and jar == last_signaled_jar() }
 
-// A shutdown doesn't wake the watchers, and would wait for them even if no jar were in line.
-pub fn wake_watchers_at_shutdown() {
-  while tasks.sleep(100ms) is :woke {
-    if listener.is_draining() { return jar_finished.wake_all() }
+// Waits for a shutdown, and then sees that every jar is reported before the connections are cut
+// off.
+pub fn wind_down_at_shutdown() {
+  while not listener.is_draining() {
+    if tasks.sleep(50ms) is not :woke { return }
+  }
+
+  // The listener doesn't wake the watchers, and would wait for them even if no jar were in line.
+  jar_finished.wake_all()
+  if tasks.sleep(shutdown_grace) is :woke {
+    shared_state.change(Shared, (state, tx) => state.give_up_line(edit tx))
   }
 }
 

@@ -11,6 +11,7 @@ pub const max_waiting_jars = 100
 pub type MissReason =
   | too_little_settled  // All the settled portions together weigh less than the label.
   | no_combination      // They weigh enough, but no choice of them is within the limits.
+  | shutdown            // The server stopped while the jar was still in line.
 
 pub data Miss { reason: MissReason, settled: Size, available: Grams }
 pub type Outcome = filled(Fill) | missed(Miss)
@@ -189,6 +190,34 @@ pub fn Weigher.tick(edit self) -> Report? {
   none
 }
 
+// Misses every jar that's in line, because the server is stopping.
+pub fn Weigher.give_up_line(edit self) -> List<Report> {
+  claim never panics
+  claim terminates
+
+  // Each jar leaves the line with one report of its own, which describes the ring as it is.
+  claim @waiting.is_empty() and result.size == old @waiting.size
+  claim every place, report in result {
+    report.jar == (old self).finished() + place + 1
+      and report.target == (old @waiting)[place]
+      and report.outcome is :missed(miss)
+      and miss.reason is :shutdown
+      and describes(miss, @ring.hoppers)
+  }
+
+  // No kimchi moves, and each jar is counted as missed.
+  claim identical(@ring, old @ring) and @missed == old @missed + result.size
+  claim @signaled == old @signaled and @giveaway == old @giveaway and @short == old @short
+
+  var reports = List<Report>()
+  while @waiting.first() is some(target) {
+    miss = Miss { ..explain_miss(@ring, target), reason: :shutdown }
+    reports.push(@finish_jar(:missed(miss)))
+  }
+
+  reports
+}
+
 fn Weigher.finish_jar(edit self, take outcome: Outcome) -> Report {
   require not @waiting.is_empty()
 
@@ -212,10 +241,16 @@ spec fn settled_weight(hoppers: [Hopper]) -> Int {
   hoppers.sum(hopper => if hopper.phase is :settled { hopper.reading().units } else { 0 })
 }
 
-spec fn is_true_of(miss: Miss, hoppers: [Hopper], target: Target) -> Bool {
+spec fn describes(miss: Miss, hoppers: [Hopper]) -> Bool {
   miss.settled == hoppers.count(hopper => hopper.phase is :settled)
     and miss.available.units == settled_weight(hoppers)
-    and (miss.reason is :too_little_settled) == (settled_weight(hoppers) < target.label.units)
+}
+
+// What a miss has to say when nothing fits.
+spec fn is_true_of(miss: Miss, hoppers: [Hopper], target: Target) -> Bool {
+  is_too_little = settled_weight(hoppers) < target.label.units
+  describes(miss, hoppers)
+    and miss.reason == if is_too_little { :too_little_settled } else { :no_combination }
 }
 
 fn explain_miss(ring: Ring, target: Target) -> Miss {

@@ -90,6 +90,25 @@ test "a miss blames the scales only if all that has settled is less than the lab
     == Miss { reason: :too_little_settled, settled: settled.size, available }
 }
 
+test "giving up the line misses each jar in it, and moves no kimchi" (seed: Int, ticks: u8) {
+  var weigher = weigher_for(jar, seed)
+  for _ in 0..max_waiting_jars { _ = weigher.signal() }
+  finished = weigher.run_for(tick_time * ticks).size
+  ring = weigher.ring
+  settled = ring.hoppers.filter(hopper => hopper.phase is :settled)
+  available = settled.sum(hopper => hopper.reading())
+  miss = Miss { reason: :shutdown, settled: settled.size, available }
+
+  expect weigher.give_up_line() == List.filled_by(max_waiting_jars - finished, place => Report {
+    jar: finished + place + 1,
+    target: jar,
+    outcome: :missed(miss),
+  })
+
+  expect weigher.ring.hoppers == ring.hoppers and weigher.give_up_line().is_empty()
+  expect weigher.run_for(5s).is_empty() and weigher.ring.packed == ring.packed
+}
+
 test "the line has a limit, and moves at 80 jars a minute" {
   var weigher = weigher_for(jar)
   _ = weigher.run_for(3s)
