@@ -446,6 +446,20 @@ test "a shutdown with no jar in line is quick, and reports nothing" with scenari
   })
 }
 
+test "a client that has stopped reading can't delay others' reports, or the exit" with scenarios {
+  with_server(() => {
+    // These replies are more than the connection holds.
+    _ = write_bytes("deaf", "hoppers\n".repeat(1000), 0s)
+    line_up_jars(8)
+    since = checkpoint()
+    send_sigterm()
+    expect since.exit_codes() == [0] and 3200 < checkpoint().at - since.at <= 4000
+
+    reports = List.filled_by(8, i => last_words("client-{i + 1}"))
+    expect reports[7].starts_with("miss jar=8 ") and last_words("screen") == reports.join("")
+  })
+}
+
 // A client that signals a jar of its own, or else repeats the number of the latest one.
 data Client { jar: JarKind?, leaves: Bool }
 

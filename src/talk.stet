@@ -6,7 +6,7 @@ import server/listener
 import ./protocol
 import ./state { Shared, State, jar_finished }
 import ./target { Grams, Target }
-import ./weigher { JarNumber, Weigher }
+import ./weigher { JarNumber, Weigher, max_waiting_jars }
 
 const max_line_size = 256
 
@@ -15,7 +15,7 @@ const shutdown_grace = 3s
 
 pub const options: listener.Options = listener.Options {
   files_per_connection: 0,
-  shutdown_timeout: shutdown_grace + 1s,  // Connections are cut off 0.6 s before this.
+  shutdown_timeout: shutdown_grace + 1.4s,  // The listener cuts connections off 0.6 s before this.
   limits: tasks.Limits { cpu: :per_slice(10s), memory: 1 << 20 },
 }
 
@@ -99,10 +99,16 @@ fn watch(edit connection: listener.Connection) {
     if line is not none { return connection.send("error bad_command\n") }
     if is_last_jar(sent) { return }
 
-    sent += 1
-    report = shared_state.read(Shared, state => state.report(sent))
-      else return connection.send("error forgotten\n")
-    connection.send(protocol.report_line(report))
+    // A shutdown misses all its jars at once, and hasn't time to write each report by itself.
+    var lines = ""
+    for _ in 0..min(last_finished_jar() - sent, max_waiting_jars) {
+      sent += 1
+      report = shared_state.read(Shared, state => state.report(sent))
+        else return connection.send(lines + "error forgotten\n")
+      lines.add(protocol.report_line(report))
+    }
+
+    connection.send(lines)
   }
 }
 
