@@ -446,6 +446,14 @@ test "a shutdown with no jar in line is quick, and reports nothing" with scenari
   })
 }
 
+test "a shutdown doesn't wait for the rest of a half-sent `ready`" with scenarios {
+  with_server(() => {
+    line_up_jars(0)
+    send_ahead("a", "rea")
+    expect stop_cleanly() <= 200 and last_words("a") == "" and last_words("screen") == ""
+  })
+}
+
 test "a client that has stopped reading can't delay others' reports, or the exit" with scenarios {
   with_server(() => {
     // These replies are more than the connection holds.
