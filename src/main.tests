@@ -454,6 +454,30 @@ test "a shutdown doesn't wait for the rest of a half-sent `ready`" with scenario
   })
 }
 
+test "a shutdown answers the whole commands that have arrived, and waits for no others" (
+  sent_with_jar: u8,
+  sent_later: u8,
+  is_watching: Bool,
+) with scenarios {
+  // The client stops at any two places in this, while its jar is waiting.
+  commands = "target\nready 1\nstats\nready 1\n"
+  first_stop = sent_with_jar % (commands.size + 1)
+  last_stop = first_stop + sent_later % (commands.size - first_stop + 1)
+  with_server(["--hoppers", "8"], () => {
+    _ = send("screen", if is_watching { "watch\nwat" } else { "target\nwat" })
+    _ = send("a", "target 10000 10000 10000\n")
+    send_ahead("a", "ready\n" + commands[..first_stop])
+    send_ahead("a", commands[first_stop..last_stop])
+    expect stop_cleanly() <= 2200
+
+    replies = last_words("a").lines().map(reply => copy reply.cut(' ').0)
+    whole_commands = commands[..last_stop].count("\n")
+    expect replies.join(" ")
+      == ["miss", "target", "miss", "stats", "miss"][..=whole_commands].join(" ")
+    expect last_words("screen").lines().size == if is_watching { 1 } else { 0 }
+  })
+}
+
 test "a client that has stopped reading can't delay others' reports, or the exit" with scenarios {
   with_server(() => {
     // These replies are more than the connection holds.
