@@ -270,6 +270,28 @@ test "a silent client is dropped after a minute, unless it's watching" with scen
   })
 }
 
+test "a half-sent line is dropped after a minute, or sooner to make room" with scenarios {
+  with_small_server(() => {
+    for name in ["a", "b", "c"] { expect send(name, "tar") == "" }
+    expect send("d", "target\n") == "error no_target\n"
+    wait(45s)
+    expect not write_bytes("c", "", 1s).is_closed()
+    wait(15s)
+    expect write_bytes("c", "", 1s).is_closed()
+  })
+}
+
+test "a client's minute of silence doesn't include the wait for its jar" with scenarios {
+  (start, rest) = each(("", "stats\n"), ("sta", "ts\n"))
+  with_server(() => {
+    _ = send("plant", "target 500 505 520\n")
+    for jar in 1..100 { send_ahead("client-{jar}", "ready\n") }
+    expect send_for_lines("a", "ready\n{start}", 1).contains(" jar=100 ")
+    wait(50s)
+    expect send("a", rest).starts_with("stats ")
+  })
+}
+
 test "a shutdown lets a waiting jar finish" with scenarios {
   with_server(() => {
     _ = send("a", "target 500 505 520\n")

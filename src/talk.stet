@@ -12,6 +12,7 @@ const max_line_size = 256
 
 // How long the jars in line have to finish after SIGTERM, in real time.
 const shutdown_grace = 3s
+const shutdown_began = tasks.Notify.new()
 
 pub const options: listener.Options = listener.Options {
   files_per_connection: 0,
@@ -21,8 +22,7 @@ pub const options: listener.Options = listener.Options {
 
 pub fn handle_connection(edit connection: listener.Connection) {
   loop {
-    connection.mark_idle()  // A shutdown doesn't wait for a connection that is between requests.
-    line = connection.read_line(max_line_size)
+    line = read_next_line(edit connection)
 
     // A bad line closes the connection, since the client may be speaking some other protocol.
     command = protocol.parse_command(line) else return connection.send("error bad_command\n")
@@ -38,6 +38,14 @@ pub fn handle_connection(edit connection: listener.Connection) {
 
     connection.send(reply)
   }
+}
+
+// A shutdown doesn't wait for a line that hasn't arrived, or for the rest of one.
+fn read_next_line(edit connection: listener.Connection) -> List<u8> {
+  connection.mark_idle()
+  _ = connection.peek(1)  // This takes in what has arrived, so that a whole line is still answered.
+  connection.read_line_or(max_line_size, shutdown_began, listener.is_draining)
+    else fail listener.EndReason.draining
 }
 
 fn show_target() -> Text {
@@ -122,8 +130,9 @@ pub fn wind_down_at_shutdown() {
     if tasks.sleep(50ms) is not :woke { return }
   }
 
-  // The listener doesn't wake the watchers, and would wait for them even if no jar were in line.
+  // The listener would wait for watchers and half-sent lines, even if no jar were in line.
   jar_finished.wake_all()
+  shutdown_began.wake_all()
   if tasks.sleep(shutdown_grace) is :woke {
     shared_state.change(Shared, (state, tx) => state.give_up_line(edit tx))
   }
