@@ -129,7 +129,8 @@ test "a client's own books agree with stats, mass and hoppers" with scenarios {
     short = fills.count(fill => grams(fill, "actual") < 500)
     giveaway = fills.sum(fill => grams(fill, "measured") - 500)
     expect send("a", "stats\n")
-      == "stats signaled=30 filled=30 missed=0 waiting=0 giveaway={giveaway} short={short}\n"
+      == "stats signaled=30 filled=30 missed=0 waiting=0 giveaway={giveaway} short={short}"
+        + " rejected=0\n"
 
     // A scale at rest shows all that's in its hopper, less its tare.
     reply = send("a", "hoppers\n")

@@ -1,5 +1,5 @@
 // The lines that clients send and receive. README.md describes them.
-import ./ring { Ring }
+import ./ring { Fill, Ring }
 import ./target { Grams, Target }
 import ./weigher { JarNumber, Report, Weigher }
 
@@ -34,12 +34,16 @@ pub fn target_line(target: Target) -> Text {
 // Clients see the hoppers numbered from 1.
 fn hopper_number(index: Size) -> Text { "{index + 1}" }
 
+fn hopper_numbers(fill: Fill) -> Text { fill.hoppers.map(hopper_number).join(",") }
+
 pub fn report_line(report: Report) -> Text {
   Report { jar, target, outcome } = report
   match outcome {
     :filled(fill) => "fill jar={jar} label={target.label} measured={fill.measured}"
       + " giveaway={weigher.giveaway(fill, target)} actual={fill.actual}"
-      + " hoppers={fill.hoppers.map(hopper_number).join(",")}\n"
+      + " hoppers={hopper_numbers(fill)}\n"
+    :rejected(fill, reason) => "reject jar={jar} label={target.label} reason={reason.name}"
+      + " measured={fill.measured} actual={fill.actual} hoppers={hopper_numbers(fill)}\n"
     :missed(miss) => "miss jar={jar} label={target.label} reason={miss.reason.name}"
       + " settled={miss.settled} available={miss.available}\n"
   }
@@ -47,7 +51,8 @@ pub fn report_line(report: Report) -> Text {
 
 pub fn stats_line(machine: Weigher) -> Text {
   "stats signaled={machine.signaled} filled={machine.filled} missed={machine.missed}"
-    + " waiting={machine.waiting.size} giveaway={machine.giveaway} short={machine.short}\n"
+    + " waiting={machine.waiting.size} giveaway={machine.giveaway} short={machine.short}"
+    + " rejected={machine.checkweigher.rejected()}\n"
 }
 
 pub fn hopper_lines(ring: Ring) -> Text {

@@ -11,6 +11,12 @@ test "a fill's line numbers the hoppers from 1" {
     == "fill jar=7 label=500.0 measured=505.1 giveaway=5.1 actual=503.4 hoppers=1,10,14\n"
 }
 
+test "a reject's line says why" {
+  fill = Fill { hoppers: [0, 9, 13], measured: 505.1, actual: 523.4 }
+  expect report_line(Report { jar: 7, target: jar, outcome: :rejected(fill, :overweight) })
+    == "reject jar=7 label=500.0 reason=overweight measured=505.1 actual=523.4 hoppers=1,10,14\n"
+}
+
 test "a miss's line says what had settled" {
   miss = Miss { reason: :no_combination, settled: 13, available: 1292.9 }
   expect report_line(Report { jar: 7, target: jar, outcome: :missed(miss) })
@@ -21,17 +27,22 @@ test "a miss's line says what had settled" {
 fn busy_weigher() -> Weigher {
   var machine = Weigher(Ring(8, Kimchi(1, stickiness: 40)), jar_wait: 0s)
   machine.target = jar
-  for _ in 0..100 { _ = machine.signal() }
+  for number in 0..100 {
+    machine.is_checking = number >= 60
+    _ = machine.signal()
+  }
+
   while machine.finished() < 95 { _ = machine.tick() }
   machine
 }
 
 test "stats puts each count under its own name" {
   machine = busy_weigher()
-  expect Set.of([100, 5, machine.filled, machine.missed, machine.short]).size == 5
+  rejected = 95 - machine.filled - machine.missed
+  expect Set.of([100, 5, machine.filled, machine.missed, machine.short, rejected]).size == 6
   expect stats_line(machine)
     == "stats signaled=100 filled={machine.filled} missed={machine.missed} waiting=5"
-      + " giveaway={machine.giveaway} short={machine.short}\n"
+      + " giveaway={machine.giveaway} short={machine.short} rejected={rejected}\n"
 }
 
 test "mass puts each weight under its own name" {

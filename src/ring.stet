@@ -117,6 +117,12 @@ pub fn Ring.fill_jar(edit self, target: Target) -> Fill? {
   Fill { hoppers: chosen.hoppers, measured: chosen.total, actual }
 }
 
+// Tips a jar that was just filled into the rework bin.
+pub fn Ring.rework_jar(edit self, fill: Fill) {
+  add_to_total(edit @packed, -fill.actual)
+  add_to_total(edit @reworked, fill.actual)
+}
+
 pub fn ideal_portion(target: Target) -> Grams { target.aim.div(portions_per_jar, :half_even) }
 
 // Such a portion goes to rework as it settles, before a jar can get it.

@@ -1,5 +1,6 @@
 // The whole machine: a ring of hoppers, and the line of jars below it. It moves only by `tick`, so
 // a seed and the same commands at the same ticks give the same run.
+import ./checkweigher { Checkweigher, RejectReason }
 import ./hopper { Hopper }
 import ./ring { Fill, Ring }
 import ./target { Grams, Target, add_to_total, total_is_too_large }
@@ -14,10 +15,13 @@ pub type MissReason =
   | shutdown            // The server stopped while the jar was still in line.
 
 pub data Miss { reason: MissReason, settled: Size, available: Grams }
-pub type Outcome = filled(Fill) | missed(Miss)
+pub type Outcome = filled(Fill) | rejected(Fill, RejectReason) | missed(Miss)
 
 // Jars are numbered in the order of their signals.
 pub type JarNumber = Int where it >= 1
+
+// A jar keeps the settings that it was signaled with.
+pub data Jar { target: Target, is_checked: Bool }
 
 // What became of one ready signal.
 pub data Report { jar: Size, target: Target, outcome: Outcome }
@@ -26,9 +30,11 @@ pub type Refusal = no_target | line_full | out_of_order
 
 pub type Weigher {
   pub readonly ring: Ring,
+  pub readonly checkweigher: Checkweigher = Checkweigher(),
   pub target: Target? = none,  // for the jars that are signaled from now on
+  pub is_checking: Bool = false,  // whether those jars are checked
   jar_wait: Duration,  // how long a jar may stand under the chute before it's missed
-  pub readonly waiting: List<Target> = [],  // each waiting jar's target, in order
+  pub readonly waiting: List<Jar> = [],  // in order
   conveyor_ticks: Size = 0,  // until the next jar can be under the chute
   stood_for: Duration = 0s,  // how long the first jar has been there
   pub readonly signaled: Size = 0,
@@ -37,8 +43,8 @@ pub type Weigher {
   pub readonly giveaway: Grams = 0,
   pub readonly short: Size = 0,  // jars that really got less than their label
 }
-  // Each signal is filled, missed or waiting, and only one of those.
-  claim @signaled == @filled + @missed + @waiting.size
+  // Each signal is filled, missed, rejected or waiting, and only one of those.
+  claim @signaled == @filled + @missed + @checkweigher.rejected() + @waiting.size
   claim @short <= @filled
 
   // A jar's wait starts only when it reaches the chute, which takes at most 15 ticks.
@@ -47,8 +53,11 @@ pub type Weigher {
 
 pub fn Weigher.new(take ring: Ring, jar_wait: Duration) -> Weigher { Weigher { ring, jar_wait } }
 
-// The jars up to this number have been filled or missed.
-pub fn Weigher.finished(self) -> Size { @filled + @missed }
+// The jars up to this number have been filled, missed or rejected.
+pub fn Weigher.finished(self) -> Size { @filled + @missed + @checkweigher.rejected() }
+
+// What a signal would put in line now, or none if there's no target.
+fn Weigher.next_jar(self) -> Jar? { Jar { target: try @target, is_checked: @is_checking } }
 
 // The measured excess over the label.
 pub fn giveaway(fill: Fill, target: Target) -> Grams { fill.measured - target.label }
@@ -63,7 +72,7 @@ pub fn Weigher.signal(edit self, number: JarNumber? = none) -> Size fails Refusa
   } else if succeeds {
     result == old @signaled + 1
       and old @target is some(target)
-      and @waiting == old @waiting + [target]
+      and @waiting == old @waiting + [Jar { target, is_checked: @is_checking }]
   } else {
     identical(self, old self)
   }
@@ -86,9 +95,9 @@ pub fn Weigher.signal(edit self, number: JarNumber? = none) -> Size fails Refusa
     if jar > @signaled + 1 { fail Refusal.out_of_order }
   }
 
-  target = @target else fail Refusal.no_target
+  next = @next_jar() else fail Refusal.no_target
   if @waiting.size >= max_waiting_jars { fail Refusal.line_full }
-  @waiting.push(target)
+  @waiting.push(next)
   @signaled += 1
   @signaled
 }
@@ -100,12 +109,15 @@ pub fn Weigher.tick(edit self) -> Report? {
   claim never panics except [total_is_too_large, "deep recursion"]
   claim terminates
   claim @signaled == old @signaled and @target == old @target and @jar_wait == old @jar_wait
+  claim @is_checking == old @is_checking
 
   // A report is for the first jar in line, which then leaves it for good.
   claim match result {
     some(report) => report.jar == (old self).finished() + 1
       and @finished() == report.jar
-      and old @waiting == [report.target] + @waiting
+      and (old @waiting).first() is some(jar)
+      and report.target == jar.target
+      and old @waiting == [jar] + @waiting
     none => @finished() == (old self).finished() and @waiting == old @waiting
   }
 
@@ -122,7 +134,7 @@ pub fn Weigher.tick(edit self) -> Report? {
   claim Ring.fill_jar.calls.size <= 1
   claim if result is some(report) {
     match report.outcome {
-      :filled(fill) => any Ring.fill_jar(target: used) returned chosen {
+      :filled(fill) | :rejected(fill, _) => any Ring.fill_jar(target: used) returned chosen {
         used == report.target and chosen == fill
       }
       :missed(miss) => any Ring.fill_jar(searched, used) returned chosen {
@@ -166,7 +178,7 @@ pub fn Weigher.tick(edit self) -> Report? {
   }
 
   // Portions are made for the first waiting jar, or for the current target if no jar waits.
-  spec wanted = if old @waiting.size > 0 { some((old @waiting)[0]) } else { old @target }
+  spec wanted = if old @waiting.size > 0 { some((old @waiting)[0].target) } else { old @target }
   claim Ring.tick.calls.size == if is_running { 1 } else { 0 }
   claim before Ring.tick(_, used) { used == wanted }
   claim before Ring.break_jam(_, used) { used == wanted and Ring.fill_jar returned none }
@@ -177,7 +189,7 @@ pub fn Weigher.tick(edit self) -> Report? {
   }
 
   // The machine stands still until it has a target.
-  target = try (@waiting.first() else @target)
+  target = (try (@waiting.first() else @next_jar())).target
   @ring.tick(target)
   if @conveyor_ticks > 0 { @conveyor_ticks -= 1 }
   if @conveyor_ticks > 0 or @waiting.is_empty() { return none }
@@ -199,7 +211,7 @@ pub fn Weigher.give_up_line(edit self) -> List<Report> {
   claim @waiting.is_empty() and result.size == old @waiting.size
   claim every place, report in result {
     report.jar == (old self).finished() + place + 1
-      and report.target == (old @waiting)[place]
+      and report.target == (old @waiting)[place].target
       and report.outcome is :missed(miss)
       and miss.reason is :shutdown
       and describes(miss, @ring.hoppers)
@@ -210,24 +222,31 @@ pub fn Weigher.give_up_line(edit self) -> List<Report> {
   claim @signaled == old @signaled and @giveaway == old @giveaway and @short == old @short
 
   var reports = List<Report>()
-  while @waiting.first() is some(target) {
-    miss = Miss { ..explain_miss(@ring, target), reason: :shutdown }
+  while @waiting.first() is some(jar) {
+    miss = Miss { ..explain_miss(@ring, jar.target), reason: :shutdown }
     reports.push(@finish_jar(:missed(miss)))
   }
 
   reports
 }
 
-fn Weigher.finish_jar(edit self, take outcome: Outcome) -> Report {
+// Takes the first jar out of the line. If it was filled, the checkweigher may still reject it.
+fn Weigher.finish_jar(edit self, take at_chute: Outcome) -> Report {
   require not @waiting.is_empty()
 
-  target = @waiting.remove(0)
+  Jar { target, is_checked } = @waiting.remove(0)
+  var outcome = at_chute
+  if is_checked and at_chute is :filled(fill) {
+    if @checkweigher.weigh(fill, target) is some(reason) { outcome = :rejected(fill, reason) }
+  }
+
   match outcome {
     :filled(fill) => {
       @filled += 1
       if fill.actual < target.label { @short += 1 }
       add_to_total(edit @giveaway, giveaway(fill, target))
     }
+    :rejected(fill, _) => @ring.rework_jar(fill)
     :missed(_) => @missed += 1
   }
 

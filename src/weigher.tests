@@ -201,8 +201,34 @@ test "scales that large jars have skewed are zeroed before they weigh small ones
   expect weigher.pack(50).size >= 48
 }
 
+// Returns a machine whose hoppers have settled, and whose first jar will be 11.8 g short.
+fn sticky_weigher() -> Weigher {
+  var weigher = Weigher(Ring(14, Kimchi(1, stickiness: 30)), jar_wait: 2s)
+  weigher.target = jar
+  _ = weigher.run_for(5s)
+  weigher
+}
+
+test "a rejected jar's kimchi goes to rework, and the line moves on as after a fill" {
+  var weigher = sticky_weigher(), unchecked = sticky_weigher()
+  weigher.is_checking = true
+  _ = weigher.signal()
+  _ = unchecked.signal()
+  weigher.is_checking = false
+  unchecked.is_checking = true
+
+  some(:filled(fill)) = unchecked.tick()?.outcome else panic("no fill")
+  expect fill.actual == 488.2 and weigher.tick()?.outcome == :rejected(fill, :underweight)
+  expect weigher.ring.packed == 0 and weigher.ring.reworked == unchecked.ring.reworked + 488.2
+  expect (weigher.filled, weigher.missed, weigher.short) == (0, 0, 0) and weigher.giveaway == 0
+  expect weigher.ring.hoppers == unchecked.ring.hoppers
+  expect weigher.conveyor_ticks == unchecked.conveyor_ticks
+  expect weigher.signal(1) == 1 and weigher.run_for(5s).is_empty()
+}
+
 type Step =
   | set_target(label: Label, to_aim: u8, to_upper: u8)
+  | set_checking(Bool)
   | signal
   | signal_number(u8)
   | run(ticks: u8)
@@ -218,8 +244,8 @@ test "the rules hold whatever the plant does" (
   steps: List<Step>,
 ) {
   var weigher = Weigher(Ring(size, Kimchi(seed, stickiness)), tick_time * wait_ticks)
-  var target = jar, jars = List<Target>(), finished = 0, packed: Grams = 0
-  var filled = 0, short = 0, excess: Grams = 0
+  var target = jar, is_checked = false, jars = List<Jar>(), finished = 0, packed: Grams = 0
+  var filled = 0, rejected = 0, short = 0, excess: Grams = 0
   weigher.target = target
   for step in steps {
     match step {
@@ -228,9 +254,13 @@ test "the rules hold whatever the plant does" (
         target = Target { label: Grams.units(label * 10), aim, upper: aim + Grams.units(to_upper) }
         weigher.target = target
       }
+      :set_checking(is_on) => {
+        is_checked = is_on
+        weigher.is_checking = is_on
+      }
       :signal if jars.size - finished == 100 => expect weigher.signal() fails :line_full
       :signal => {
-        jars.push(target)
+        jars.push(Jar { target, is_checked })
         expect weigher.signal() == jars.size
       }
       :signal_number(number) => {
@@ -238,9 +268,20 @@ test "the rules hold whatever the plant does" (
         if number > jars.size + 1 { expect weigher.signal(number) fails :out_of_order }
       }
       :run(ticks) => for report in weigher.run_for(tick_time * ticks) {
-        expect report.jar == finished + 1 and report.target == jars[finished]
+        expect report.jar == finished + 1 and report.target == jars[finished].target
+        was_checked = jars[finished].is_checked
         finished += 1
+        if report.outcome is :rejected(fill, _) {
+          expect report.target.label <= fill.measured <= report.target.upper
+          expect was_checked and not (report.target.label <= fill.actual <= report.target.upper)
+          rejected += 1
+        }
+
         if report.outcome is :filled(fill) {
+          if was_checked {
+            expect report.target.label <= fill.actual <= report.target.upper
+          }
+
           expect report.target.label <= fill.measured <= report.target.upper
           packed += fill.actual
           filled += 1
@@ -252,7 +293,8 @@ test "the rules hold whatever the plant does" (
 
     ring = weigher.ring
     expect ring.fed == packed + ring.reworked + ring.held() + ring.stuck()
-    expect weigher.filled == filled and weigher.missed == finished - filled
+    expect weigher.filled == filled and weigher.missed == finished - filled - rejected
+    expect weigher.checkweigher.rejected() == rejected
     expect weigher.giveaway == excess and weigher.short == short
   }
 
