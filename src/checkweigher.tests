@@ -12,3 +12,39 @@ test "a jar passes from its label to its upper limit, both included" {
   expect scale.weigh(fill_of(505, 520.1), jar) == :overweight
   expect (scale.passed, scale.underweight, scale.overweight) == (3, 2, 1) and scale.excess == 21.5
 }
+
+test "the trim's step is rounded to the nearest 0.1 g, with halves away from zero" {
+  cases: List<(Grams, Grams)> = [(0, 0), (0.3, 0), (0.4, 0.1), (1.1, 0.1), (1.2, 0.2), (2, 0.3)]
+  sign = each(1, -1)
+  for (overstated, step) in cases {
+    var scale = Checkweigher()
+    _ = scale.weigh(fill_of(505, 505 - overstated * sign), jar)
+    expect scale.trim_for(jar) == step * sign
+  }
+}
+
+test "it's the step that's rounded, and not the new trim" {
+  var scale = Checkweigher { trim: 2, trim_label: jar.label }
+  _ = scale.weigh(fill_of(505, 503.4), jar)
+  expect scale.trim_for(jar) == 1.9
+}
+
+test "the one trim belongs to the label of the last jar" {
+  small = Target { label: 300, aim: 303, upper: 312 }
+  var scale = Checkweigher()
+  _ = scale.weigh(fill_of(505, 489), jar)
+  expect scale.trim_for(Target { label: 500, aim: 510, upper: 530 }) == 2
+  expect scale.trim_for(small) == 0 and scale.correct_aim(small) == small
+
+  _ = scale.weigh(fill_of(303, 311), small)
+  expect scale.trim_for(small) == -1 and scale.trim_for(jar) == 0
+  _ = scale.weigh(fill_of(505, 501), jar)
+  expect scale.trim_for(jar) == 0.5
+}
+
+test "the working aim is held between the limits" {
+  cases: List<(Grams, Grams)> = [(-900, 500), (-4.9, 500.1), (14.9, 519.9), (15.1, 520)]
+  for (trim, aim) in cases {
+    expect Checkweigher { trim, trim_label: jar.label }.correct_aim(jar) == Target { ..jar, aim }
+  }
+}

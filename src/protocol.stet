@@ -37,13 +37,14 @@ fn hopper_number(index: Size) -> Text { "{index + 1}" }
 fn hopper_numbers(fill: Fill) -> Text { fill.hoppers.map(hopper_number).join(",") }
 
 pub fn report_line(report: Report) -> Text {
-  Report { jar, target, outcome } = report
+  Report { jar, target, outcome, trim } = report
+  ending = if trim is some(grams) { " trim={grams}\n" } else { "\n" }
   match outcome {
     :filled(fill) => "fill jar={jar} label={target.label} measured={fill.measured}"
       + " giveaway={weigher.giveaway(fill, target)} actual={fill.actual}"
-      + " hoppers={hopper_numbers(fill)}\n"
+      + " hoppers={hopper_numbers(fill)}{ending}"
     :rejected(fill, reason) => "reject jar={jar} label={target.label} reason={reason.name}"
-      + " measured={fill.measured} actual={fill.actual} hoppers={hopper_numbers(fill)}\n"
+      + " measured={fill.measured} actual={fill.actual} hoppers={hopper_numbers(fill)}{ending}"
     :missed(miss) => "miss jar={jar} label={target.label} reason={miss.reason.name}"
       + " settled={miss.settled} available={miss.available}\n"
   }

@@ -11,10 +11,18 @@ test "a fill's line numbers the hoppers from 1" {
     == "fill jar=7 label=500.0 measured=505.1 giveaway=5.1 actual=503.4 hoppers=1,10,14\n"
 }
 
+test "a checked jar's fill ends with its trim" {
+  fill = Fill { hoppers: [0, 9], measured: 505.1, actual: 503.4 }
+  expect report_line(Report { jar: 7, target: jar, outcome: :filled(fill), trim: 2.7 })
+    == "fill jar=7 label=500.0 measured=505.1 giveaway=5.1 actual=503.4 hoppers=1,10 trim=2.7\n"
+}
+
 test "a reject's line says why" {
   fill = Fill { hoppers: [0, 9, 13], measured: 505.1, actual: 523.4 }
-  expect report_line(Report { jar: 7, target: jar, outcome: :rejected(fill, :overweight) })
-    == "reject jar=7 label=500.0 reason=overweight measured=505.1 actual=523.4 hoppers=1,10,14\n"
+  report = Report { jar: 7, target: jar, outcome: :rejected(fill, :overweight), trim: -0.3 }
+  expect report_line(report)
+    == "reject jar=7 label=500.0 reason=overweight measured=505.1 actual=523.4 hoppers=1,10,14"
+      + " trim=-0.3\n"
 }
 
 test "a miss's line says what had settled" {

@@ -24,7 +24,12 @@ pub type JarNumber = Int where it >= 1
 pub data Jar { target: Target, is_checked: Bool }
 
 // What became of one ready signal.
-pub data Report { jar: Size, target: Target, outcome: Outcome }
+pub data Report {
+  jar: Size,
+  target: Target,  // as it was signaled
+  outcome: Outcome,
+  trim: Grams? = none,  // what a checked jar was filled with, if it got kimchi
+}
 
 pub type Refusal = no_target | line_full | out_of_order
 
@@ -58,6 +63,11 @@ pub fn Weigher.finished(self) -> Size { @filled + @missed + @checkweigher.reject
 
 // What a signal would put in line now, or none if there's no target.
 fn Weigher.next_jar(self) -> Jar? { Jar { target: try @target, is_checked: @is_checking } }
+
+// What the ring is run for, to fill `jar`.
+fn Weigher.working_target(self, jar: Jar) -> Target {
+  if jar.is_checked { @checkweigher.correct_aim(jar.target) } else { jar.target }
+}
 
 // The measured excess over the label.
 pub fn giveaway(fill: Fill, target: Target) -> Grams { fill.measured - target.label }
@@ -135,10 +145,12 @@ pub fn Weigher.tick(edit self) -> Report? {
   claim if result is some(report) {
     match report.outcome {
       :filled(fill) | :rejected(fill, _) => any Ring.fill_jar(target: used) returned chosen {
-        used == report.target and chosen == fill
+        has_same_limits(used, report.target) and chosen == fill
       }
       :missed(miss) => any Ring.fill_jar(searched, used) returned chosen {
-        used == report.target and chosen is none and is_true_of(miss, searched.hoppers, used)
+        has_same_limits(used, report.target)
+          and chosen is none
+          and is_true_of(miss, searched.hoppers, used)
       }
     }
   }
@@ -177,10 +189,12 @@ pub fn Weigher.tick(edit self) -> Report? {
     @filled == old @filled and @giveaway == old @giveaway and @short == old @short
   }
 
-  // Portions are made for the first waiting jar, or for the current target if no jar waits.
-  spec wanted = if old @waiting.size > 0 { some((old @waiting)[0].target) } else { old @target }
+  // Portions are made and chosen for the first waiting jar, or for the current settings if no jar
+  // waits.
+  spec wanted = target_to_run(old self)
   claim Ring.tick.calls.size == if is_running { 1 } else { 0 }
   claim before Ring.tick(_, used) { used == wanted }
+  claim before Ring.fill_jar(_, used) { used == wanted }
   claim before Ring.break_jam(_, used) { used == wanted and Ring.fill_jar returned none }
 
   // No feeder aims for a portion that would only go to rework.
@@ -189,7 +203,7 @@ pub fn Weigher.tick(edit self) -> Report? {
   }
 
   // The machine stands still until it has a target.
-  target = (try (@waiting.first() else @next_jar())).target
+  target = @working_target(try (@waiting.first() else @next_jar()))
   @ring.tick(target)
   if @conveyor_ticks > 0 { @conveyor_ticks -= 1 }
   if @conveyor_ticks > 0 or @waiting.is_empty() { return none }
@@ -235,8 +249,9 @@ fn Weigher.finish_jar(edit self, take at_chute: Outcome) -> Report {
   require not @waiting.is_empty()
 
   Jar { target, is_checked } = @waiting.remove(0)
-  var outcome = at_chute
+  var outcome = at_chute, trim: Grams? = none
   if is_checked and at_chute is :filled(fill) {
+    trim = @checkweigher.trim_for(target)
     if @checkweigher.weigh(fill, target) is some(reason) { outcome = :rejected(fill, reason) }
   }
 
@@ -252,7 +267,19 @@ fn Weigher.finish_jar(edit self, take at_chute: Outcome) -> Report {
 
   @conveyor_ticks = jar_change_ticks
   @stood_for = 0s
-  Report { jar: @finished(), target, outcome }
+  Report { jar: @finished(), target, outcome, trim }
+}
+
+spec fn has_same_limits(a: Target, b: Target) -> Bool { a.label == b.label and a.upper == b.upper }
+
+// A checked jar's aim has the latest trim for its label added, and is held between its limits.
+spec fn target_to_run(machine: Weigher) -> Target? {
+  first = machine.waiting.first()
+  target = try (first?.target else machine.target)
+  if not (first?.is_checked else machine.is_checking) { return target }
+
+  aim = target.aim.units + checkweigher.trim_of(machine.checkweigher, target)
+  Target { ..target, aim: Grams.units(max(target.label.units, min(aim, target.upper.units))) }
 }
 
 // What the settled hoppers' scales add up to, in tenths of a gram.

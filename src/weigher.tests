@@ -302,3 +302,67 @@ test "the rules hold whatever the plant does" (
   time_for_each = tick_time * (Int(wait_ticks) + jar_change_ticks + 1)
   expect weigher.run_for(time_for_each * (jars.size - finished)).size == jars.size - finished
 }
+
+// A plant that has no checkweigher. It keeps the line itself, weighs each jar, and corrects the
+// machine's aim by hand.
+type HandPlant {
+  machine: Weigher,
+  line: List<Jar> = [],
+  trims: Map<Int, Int> = Map(),  // by label, in tenths of a gram
+}
+
+// `next` is the jar that would be signaled now.
+fn HandPlant.tick(edit self, next: Jar) -> Report? {
+  Jar { target, is_checked } = (@line.first() else next)
+  trim = @trims.get(target.label.units) else 0
+  aim = max(target.label, min(target.aim + Grams.units(trim), target.upper))
+  @machine.target = if is_checked { Target { ..target, aim } } else { target }
+  if @machine.waiting.is_empty() and not @line.is_empty() { _ = @machine.signal() }
+
+  unchecked = try @machine.tick()
+  var report = Report { ..unchecked, target }
+  _ = @line.remove(0)
+  if is_checked and unchecked.outcome is :filled(fill) {
+    error = fill.measured.units - fill.actual.units - trim
+    @trims = Map.of_pairs([(target.label.units, trim + error.sign() * ((error.abs() + 4) / 8))])
+    report.trim = Grams.units(trim)
+    if fill.actual < target.label { report.outcome = :rejected(fill, :underweight) }
+    if fill.actual > target.upper { report.outcome = :rejected(fill, :overweight) }
+  }
+
+  report
+}
+
+// With so few labels, a later jar often has the trim's label. Narrow limits cause jams and misses.
+const order_targets: List<Target> = [
+  jar,
+  Target { label: 500, aim: 525, upper: 580 },
+  Target { label: 500, aim: 500.1, upper: 500.3 },
+  Target { label: 300, aim: 303, upper: 312 },
+  Target { label: 5000, aim: 5050, upper: 5200 },
+]
+
+data Order { target: u8, is_checked: Bool, jars: u8, ticks: u8 }
+
+test "checking gives what a plant would get by correcting the aim by hand" (
+  seed: Int,
+  stickiness: Stickiness,
+  wait_ticks: u8,
+  orders: [Order; 12],
+) {
+  var weigher = Weigher(Ring(10, Kimchi(seed, stickiness)), tick_time * (wait_ticks % 60))
+  var plant = HandPlant { machine: copy weigher }
+  for order in orders {
+    target = order_targets[order.target % order_targets.size]
+    next = Jar { target, is_checked: order.is_checked }
+    weigher.target = target
+    weigher.is_checking = order.is_checked
+    for _ in 0..order.jars % 8 {
+      _ = weigher.signal()
+      plant.line.push(next)
+    }
+
+    for _ in 0..order.ticks { expect weigher.tick() == plant.tick(next) }
+    expect weigher.ring.hoppers == plant.machine.ring.hoppers
+  }
+}
