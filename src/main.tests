@@ -671,3 +671,150 @@ test "a shutdown doesn't wait for an idle client, or a watcher of an empty line"
     expect elapsed_ms < 1000
   })
 }
+
+test "checking starts off, and needs no target" with scenarios {
+  with_server(() => {
+    counts = "trim=0.0 passed=0 underweight=0 overweight=0 excess=0.0\n"
+    expect send("a", "check\n") == "check state=off {counts}"
+    expect send("a", "check on\n") == "check state=on {counts}"
+    expect send("a", "ready\n") == "error no_target\n"
+    reply = write_bytes("a", "check maybe\n", 1s)
+    expect reply.bytes() == "error bad_command\n" and reply.is_closed()
+    expect send("b", "check\n") == "check state=on {counts}"
+  })
+}
+
+fn start_checking(target: Str) { _ = send_for_lines("a", "check on\ntarget {target}\n", 2) }
+
+// Waits until every hopper has settled, and then sends a command.
+fn send_at_rest(command: Str) -> Text {
+  while send("a", "hoppers\n").lines()[1..].any(line => field(line, "phase") != "settled") {
+    wait(1s)
+  }
+
+  send("a", "{command}\n")
+}
+
+const sticky_reports: List<Text> = [
+  "reject jar=1 label=500.0 reason=underweight measured=504.8 actual=488.2 hoppers=4,7,12,13"
+    + " trim=0.0\n",
+  "fill jar=2 label=500.0 measured=507.0 giveaway=7.0 actual=500.4 hoppers=5,8,11 trim=2.1\n",
+  "fill jar=3 label=500.0 measured=508.0 giveaway=8.0 actual=501.1 hoppers=2,3,4,9 trim=2.7\n",
+  "reject jar=4 label=500.0 reason=underweight measured=508.5 actual=496.3 hoppers=1,2,4,5,14"
+    + " trim=3.2\n",
+]
+
+const sticky_counts = "passed=2 underweight=2 overweight=0 excess=1.5\n"
+
+test "short jars are rejected, the aim is corrected, and the books show it" with scenarios {
+  with_server(["--stickiness", "30"], () => {
+    _ = send("screen", "watch\n")
+    start_checking("500 505 520")
+    for report in sticky_reports { expect send_at_rest("ready") == report }
+    expect send_at_rest("ready 1") == sticky_reports[0]
+    expect send("screen", "") == sticky_reports.join("")
+
+    expect send("a", "check\n") == "check state=on trim=4.3 {sticky_counts}"
+    expect send("a", "stats\n")
+      == "stats signaled=4 filled=2 missed=0 waiting=0 giveaway=15.0 short=0 rejected=2\n"
+    expect send_at_rest("mass")
+      == "mass fed=4253.5 packed=1001.5 reworked=1251.3 held=1965.4 stuck=35.3\n"
+    expect send("a", "target\n") == "target label=500.0 aim=505.0 upper=520.0\n"
+  })
+}
+
+test "the trim outlasts other targets, switching off and unchecked jars" with scenarios {
+  with_server(["--stickiness", "30"], () => {
+    start_checking("500 505 520")
+    for report in sticky_reports { expect send_at_rest("ready") == report }
+
+    _ = send_at_rest("target 300 303 312")
+    expect send("a", "check\n") == "check state=on trim=0.0 {sticky_counts}"
+    _ = send_at_rest("target 500 510 530")
+    expect send("a", "check\n") == "check state=on trim=4.3 {sticky_counts}"
+
+    expect send("a", "check off\n") == "check state=off trim=4.3 {sticky_counts}"
+    report = send_at_rest("ready")
+    expect report.starts_with("fill jar=5 ") and not report.contains("trim")
+    expect send("a", "check\n") == "check state=off trim=4.3 {sticky_counts}"
+  })
+}
+
+test "a jar that old residue overfills is rejected, and the trim goes negative" with scenarios {
+  with_server(["--stickiness", "30", "--seed", "5"], () => {
+    start_checking("5000 5050 5200")
+    _ = send_at_rest("target 300 303 312")
+    expect send_at_rest("ready")
+      == "reject jar=1 label=300.0 reason=overweight measured=302.9 actual=315.1"
+        + " hoppers=2,5,8,11 trim=0.0\n"
+    expect send("a", "check\n")
+      == "check state=on trim=-1.5 passed=0 underweight=0 overweight=1 excess=0.0\n"
+  })
+}
+
+test "the trim can't take the aim past the upper limit" with scenarios {
+  with_server(["--stickiness", "100"], () => {
+    start_checking("500 505 520")
+    var reports = List<Text>()
+    for _ in 0..6 { reports.push(send_at_rest("ready")) }
+    expect reports.all(report => field(report, "reason") == "underweight")
+    expect reports.map(report => grams(report, "trim")) == [0, 3.5, 6.1, 9.8, 13.9, 17]
+    expect reports[5].contains(" measured=519.8 actual=485.4 ")
+    expect field(send("a", "check\n"), "trim") == "19.2"
+  })
+}
+
+test "a jar that's exactly on both limits passes" with scenarios {
+  with_server(["--stickiness", "0", "--hoppers", "24"], () => {
+    start_checking("500 500 500")
+    expect send_at_rest("ready")
+      == "fill jar=1 label=500.0 measured=500.0 giveaway=0.0 actual=500.0 hoppers=1,10,12"
+        + " trim=0.0\n"
+  })
+}
+
+test "switching off applies to later jars, and not to one that's waiting" with scenarios {
+  with_server(["--jar-wait", "60s"], () => {
+    _ = write_bytes("a", "check on\ntarget 500 505 520\n", 100ms)
+    send_ahead("a", "ready 1\n")
+    expect write_bytes("b", "check off\nready 2\n", 100ms).bytes().starts_with("check state=off ")
+    expect field(send("plant", "stats\n"), "waiting") == "2"
+
+    expect send_for_lines("a", "", 1).ends_with(" trim=0.0\n")
+    second = send_for_lines("b", "", 1)
+    expect second.starts_with("fill jar=2 ") and not second.contains("trim")
+  })
+}
+
+test "a checked jar's miss has no trim, and changes nothing in `check`" with scenarios {
+  with_server(["--jar-wait", "0s"], () => {
+    start_checking("500 505 520")
+    expect send("a", "ready\n")
+      == "miss jar=1 label=500.0 reason=too_little_settled settled=0 available=0.0\n"
+    expect send("a", "check\n")
+      == "check state=on trim=0.0 passed=0 underweight=0 overweight=0 excess=0.0\n"
+  })
+}
+
+test "clients that switch checking at once are each told their own setting" with scenarios {
+  with_server(() => {
+    states = ["on", "off", "on"]
+    replies =
+      simulate(only: [], () => tasks.map_index(3, i => send("client-{i}", "check {states[i]}\n")))
+    for i, reply in replies { expect field(reply, "state") == states[i] }
+  })
+}
+
+test "a reject during a shutdown goes to its client, a repeat and a watcher" with scenarios {
+  with_server(["--stickiness", "100"], () => {
+    _ = send("plant", "check on\n")
+    line_up_jars(8)
+    send_ahead("repeat", "ready 2\n")
+    _ = stop_cleanly()
+
+    reports = List.filled_by(8, i => last_words("client-{i + 1}"))
+    expect reports[1].starts_with("reject jar=2 ") and last_words("repeat") == reports[1]
+    expect reports[7].starts_with("miss jar=8 ") and not reports[7].contains("trim")
+    expect last_words("screen") == reports.join("")
+  })
+}

@@ -6,6 +6,8 @@ import ./weigher { JarNumber, Report, Weigher }
 pub type Command =
   | show_target
   | set_target(label: Grams, aim: Grams, upper: Grams)
+  | show_check
+  | set_check(is_on: Bool)
   | ready(JarNumber?)
   | watch
   | hoppers
@@ -17,6 +19,9 @@ pub fn parse_command(line: [u8]) -> Command? {
     ["target"] => :show_target
     ["target", label, aim, upper] =>
       :set_target(try Grams.read(label), try Grams.read(aim), try Grams.read(upper))
+    ["check"] => :show_check
+    ["check", "on"] => :set_check(true)
+    ["check", "off"] => :set_check(false)
     ["ready"] => :ready(none)
     ["ready", jar] => :ready(try JarNumber.of(try jar.to_int()))
     ["watch"] => :watch
@@ -29,6 +34,14 @@ pub fn parse_command(line: [u8]) -> Command? {
 
 pub fn target_line(target: Target) -> Text {
   "target label={target.label} aim={target.aim} upper={target.upper}\n"
+}
+
+pub fn check_line(machine: Weigher) -> Text {
+  scale = machine.checkweigher
+  state = if machine.is_checking { "on" } else { "off" }
+  trim: Grams = if machine.target is some(target) { scale.trim_for(target) } else { 0 }
+  "check state={state} trim={trim} passed={scale.passed} underweight={scale.underweight}"
+    + " overweight={scale.overweight} excess={scale.excess}\n"
 }
 
 // Clients see the hoppers numbered from 1.
@@ -77,6 +90,8 @@ pub fn mass_line(ring: Ring) -> Text {
 expect parse_command("target 500 502.5 520") == :set_target(500, 502.5, 520)
 expect parse_command("target 500 502.55 520") is none
 expect parse_command("target 500 505") is none
+expect parse_command("check on off") is none
+expect parse_command("check ON") is none
 expect parse_command("ready 7") == :ready(7)
 expect parse_command("ready 0") is none
 expect parse_command("ready seven") is none

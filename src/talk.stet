@@ -29,6 +29,8 @@ pub fn handle_connection(edit connection: listener.Connection) {
     reply = match command {
       :show_target => show_target()
       :set_target(label, aim, upper) => set_target(label, aim, upper)
+      :show_check => shared_state.read(Shared, state => protocol.check_line(state.weigher))
+      :set_check(is_on) => set_check(is_on)
       :ready(number) => signal_jar(edit connection, number)
       :watch => return watch(edit connection)
       :hoppers => shared_state.read(Shared, state => protocol.hopper_lines(state.weigher.ring))
@@ -57,6 +59,13 @@ fn set_target(label: Grams, aim: Grams, upper: Grams) -> Text {
   target = Target.from_weights(label, aim, upper) else return "error bad_target\n"
   shared_state.change(Shared, (state, _) => { state.weigher.target = target })
   protocol.target_line(target)
+}
+
+fn set_check(is_on: Bool) -> Text {
+  shared_state.change(Shared, (state, _) => {
+    state.weigher.is_checking = is_on
+    protocol.check_line(state.weigher)
+  })
 }
 
 fn last_finished_jar() -> Size { shared_state.read(Shared, state => state.weigher.finished()) }

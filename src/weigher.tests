@@ -226,6 +226,21 @@ test "a rejected jar's kimchi goes to rework, and the line moves on as after a f
   expect weigher.signal(1) == 1 and weigher.run_for(5s).is_empty()
 }
 
+test "with room between the limits, sticky jars really average their aim, and few are rejected" {
+  var weigher = Weigher(Ring(14, Kimchi(1, stickiness: 30)), jar_wait: 2s), weights = List<Grams>()
+  weigher.target = Target { label: 500, aim: 525, upper: 580 }
+  weigher.is_checking = true
+  while weigher.finished() < 3000 {
+    if weigher.waiting.is_empty() { _ = weigher.signal() }
+    if weigher.tick()?.outcome is some(:filled(fill) | :rejected(fill, _)) {
+      weights.push(fill.actual)
+    }
+  }
+
+  expect (weights.sum().div(weights.size, :half_even) - 525).abs() <= 1
+  expect weigher.checkweigher.rejected() < 180 and weigher.short == 0 and weigher.missed == 0
+}
+
 type Step =
   | set_target(label: Label, to_aim: u8, to_upper: u8)
   | set_checking(Bool)
