@@ -1,5 +1,6 @@
 // Runs the built server at its largest: 24 hoppers, a full line of 100 clients, and more jars than
-// it keeps reports for. It runs in an empty folder, with the program in PROGRAM and a port in PORT.
+// it keeps reports for, first unchecked and then checked. It runs in an empty folder, with the
+// program in PROGRAM and a port in PORT.
 import exec
 import net
 import settings
@@ -69,6 +70,54 @@ fn run_shift(port: net.Port) {
   if grams(mass, "fed") != packed + elsewhere { panic("the books don't add up: {mass}") }
 }
 
+// Goes on from run_shift with the largest jars, whose limits are narrow enough to reject many.
+fn run_checked_shift(port: net.Port) {
+  socket = net.connect("127.0.0.1", port)
+  var connection = listener.wrap_outgoing(socket.id(), 60s)
+  _ = ask(edit connection, "check on")
+  _ = ask(edit connection, "target 9900 9950 10000")
+  packed_before = grams(ask(edit connection, "mass"), "packed")
+  _ = ask(edit connection, "watch")
+
+  (watched, replies) = tasks.all(
+    () => watch_jars(edit connection),
+    () => tasks.map_index(clients, _ => signal_jars(port)),
+  )
+  if watched.sorted() != replies.flat_map(list => list).sorted() { panic("the reports differ") }
+
+  var passed = 0, underweight = 0, overweight = 0, excess: Grams = 0
+  for report in watched.filter(report => not report.starts_with("miss ")) {
+    if not (9900 <= grams(report, "measured") <= 10_000) { panic("outside the limits: {report}") }
+    actual = grams(report, "actual")
+    if report.starts_with("fill ") and 9900 <= actual <= 10_000 {
+      passed += 1
+      excess += actual - 9900
+    } else if report.contains(" reason=underweight ") and actual < 9900 {
+      underweight += 1
+    } else if report.contains(" reason=overweight ") and actual > 10_000 {
+      overweight += 1
+    } else {
+      panic("the wrong verdict: {report}")
+    }
+  }
+
+  if passed == 0 or underweight == 0 or overweight == 0 { panic("a verdict never came up") }
+
+  clerk_socket = net.connect("127.0.0.1", port)
+  var clerk = listener.wrap_outgoing(clerk_socket.id(), 60s)
+  counts = ask(edit clerk, "check")
+  if not counts.ends_with(
+    " passed={passed} underweight={underweight} overweight={overweight} excess={excess}"
+  ) {
+    panic("the counts differ: {counts}")
+  }
+
+  mass = ask(edit clerk, "mass")
+  packed = packed_before + excess + Grams.units(99_000 * passed)
+  elsewhere = grams(mass, "reworked") + grams(mass, "held") + grams(mass, "stuck")
+  if grams(mass, "fed") != packed + elsewhere { panic("the books don't add up: {mass}") }
+}
+
 fn main() {
   program = Env.get("PROGRAM") else panic("PROGRAM isn't set")
   port = settings.port("PORT") else panic("PORT isn't set")
@@ -85,6 +134,7 @@ fn main() {
   if Exec.stream(server, :output)?.next() is none { panic("the server didn't start") }
 
   run_shift(port)
+  run_checked_shift(port)
 
   // On Windows, :term is a kill.
   stopped = exec.stop(server, :term, 10s)
