@@ -1,15 +1,17 @@
 // The scale after the chute, which weighs what really fell into a jar, and learns how far off
 // the hoppers' scales are.
-import ./ring { Fill }
+import ./ring { Fill, max_fill }
 import ./target { Target, Grams, add_to_total }
 
 // Each jar corrects only this fraction of the trim's error, or the aim would chase every lump.
 const smoothing = 8
 
+type Trim = Grams where -max_fill <= it <= max_fill
+
 pub type RejectReason = underweight | overweight
 
 pub type Checkweigher {
-  pub readonly trim: Grams = 0,            // how much the hoppers' scales overstate a jar
+  pub readonly trim: Trim = 0,             // how much the hoppers' scales overstate a jar
   pub readonly trim_label: Grams? = none,  // the label that the trim belongs to
   pub readonly passed: Size = 0,
   pub readonly underweight: Size = 0,
@@ -18,8 +20,6 @@ pub type Checkweigher {
 }
 
 pub fn Checkweigher.new() -> Checkweigher { Checkweigher {} }
-
-pub fn Checkweigher.rejected(self) -> Size { @underweight + @overweight }
 
 // The trim for a target's label, in tenths of a gram.
 pub spec fn trim_of(scale: Checkweigher, target: Target) -> Int {
@@ -37,8 +37,49 @@ pub fn Checkweigher.correct_aim(self, target: Target) -> Target {
   Target { ..target, aim: (target.aim + @trim_for(target)).clamp(target.label, target.upper) }
 }
 
+// The counts that `check` shows have taken in this one jar.
+pub spec fn has_counted(
+  before: Checkweigher,
+  after: Checkweigher,
+  fill: Fill,
+  target: Target,
+) -> Bool {
+  passes = target.label <= fill.actual <= target.upper
+  after.passed == before.passed + (if passes { 1 } else { 0 })
+    and after.underweight == before.underweight + (if fill.actual < target.label { 1 } else { 0 })
+    and after.overweight == before.overweight + (if fill.actual > target.upper { 1 } else { 0 })
+    and after.excess.units
+      == before.excess.units + (if passes { fill.actual.units - target.label.units } else { 0 })
+}
+
+// The trim now belongs to this jar's label, and has moved by an eighth of its error. That's rounded
+// to the nearest 0.1 g, with halves away from zero.
+pub spec fn has_learned(
+  before: Checkweigher,
+  after: Checkweigher,
+  fill: Fill,
+  target: Target,
+) -> Bool {
+  error = fill.measured.units - fill.actual.units - trim_of(before, target)
+  step = if error >= 0 { (error + 4) / 8 } else { -((4 - error) / 8) }
+  after.trim_label == target.label and after.trim.units == trim_of(before, target) + step
+}
+
 // Counts a jar and learns from it. Returns why it has to be rejected, or none if it passes.
 pub fn Checkweigher.weigh(edit self, fill: Fill, target: Target) -> RejectReason? {
+  claim match result {
+    none => target.label <= fill.actual <= target.upper
+    some(:underweight) => fill.actual < target.label
+    some(:overweight) => fill.actual > target.upper
+  }
+
+  claim has_counted(old self, self, fill, target) and has_learned(old self, self, fill, target)
+
+  // The trim never moves away from what this jar showed, or past it, so it can't run away.
+  spec before = trim_of(old self, target)
+  spec overstated = fill.measured.units - fill.actual.units
+  claim min(before, overstated) <= @trim.units <= max(before, overstated)
+
   trim = @trim_for(target)
   @trim = trim + (fill.measured - fill.actual - trim).div(smoothing, :half_up)
   @trim_label = target.label

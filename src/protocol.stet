@@ -66,7 +66,7 @@ pub fn report_line(report: Report) -> Text {
 pub fn stats_line(machine: Weigher) -> Text {
   "stats signaled={machine.signaled} filled={machine.filled} missed={machine.missed}"
     + " waiting={machine.waiting.size} giveaway={machine.giveaway} short={machine.short}"
-    + " rejected={machine.checkweigher.rejected()}\n"
+    + " rejected={machine.rejected}\n"
 }
 
 pub fn hopper_lines(ring: Ring) -> Text {

@@ -1,7 +1,7 @@
 // The ring of hoppers, and the books that account for all the kimchi that goes through it.
 import ./combination { Portion, max_wait, min_portion }
 import ./hopper { Hopper }
-import ./kimchi { Kimchi }
+import ./kimchi { Kimchi, max_load, max_residue }
 import ./target { Grams, Target, add_to_total }
 
 // A jar takes about this many portions, which leaves plenty of combinations to choose from.
@@ -29,11 +29,14 @@ pub type Ring {
       + @reworked.units
       + @hoppers.sum(hopper => hopper.contents.units + hopper.residue.units)
 
+// All that the largest ring could hold.
+pub const max_fill: Grams = (max_load + max_residue) * 24
+
 pub data Fill {
   hoppers: List<Size>,
   measured: Grams,  // what their scales added up to
   actual: Grams,    // what really fell into the jar
-} where measured >= 0
+} where 0 <= measured <= max_fill, 0 <= actual <= max_fill
 
 pub fn Ring.new(size: HopperCount, take kimchi: Kimchi) -> Ring {
   var hoppers = List<Hopper>()
@@ -119,6 +122,9 @@ pub fn Ring.fill_jar(edit self, target: Target) -> Fill? {
 
 // Tips a jar that was just filled into the rework bin.
 pub fn Ring.rework_jar(edit self, fill: Fill) {
+  claim @packed == old @packed - fill.actual and @reworked == old @reworked + fill.actual
+  claim identical(self, Ring { ..old self, packed: @packed, reworked: @reworked })
+
   add_to_total(edit @packed, -fill.actual)
   add_to_total(edit @reworked, fill.actual)
 }

@@ -45,12 +45,14 @@ pub type Weigher {
   pub readonly signaled: Size = 0,
   pub readonly filled: Size = 0,
   pub readonly missed: Size = 0,
+  pub readonly rejected: Size = 0,
   pub readonly giveaway: Grams = 0,
   pub readonly short: Size = 0,  // jars that really got less than their label
 }
   // Each signal is filled, missed, rejected or waiting, and only one of those.
-  claim @signaled == @filled + @missed + @checkweigher.rejected() + @waiting.size
-  claim @short <= @filled
+  claim @signaled == @filled + @missed + @rejected + @waiting.size
+  claim @short <= @filled and @checkweigher.passed <= @filled
+  claim @rejected == @checkweigher.underweight + @checkweigher.overweight
 
   // A jar's wait starts only when it reaches the chute, which takes at most 15 ticks.
   claim @conveyor_ticks <= 15
@@ -59,7 +61,7 @@ pub type Weigher {
 pub fn Weigher.new(take ring: Ring, jar_wait: Duration) -> Weigher { Weigher { ring, jar_wait } }
 
 // The jars up to this number have been filled, missed or rejected.
-pub fn Weigher.finished(self) -> Size { @filled + @missed + @checkweigher.rejected() }
+pub fn Weigher.finished(self) -> Size { @filled + @missed + @rejected }
 
 // What a signal would put in line now, or none if there's no target.
 fn Weigher.next_jar(self) -> Jar? { Jar { target: try @target, is_checked: @is_checking } }
@@ -137,6 +139,43 @@ pub fn Weigher.tick(edit self) -> Report? {
       and @ring.packed == old @ring.packed + fill.actual
   } else {
     @ring.packed == old @ring.packed
+  }
+
+  // A checked jar is packed only if what's really in it is within its limits, and no other jar is
+  // rejected. Whatever the trim, even a rejected jar measured within them.
+  spec is_checked = old @waiting.size > 0 and (old @waiting)[0].is_checked
+  claim if result is some(Report { target, outcome, .. }) {
+    match outcome {
+      :filled(fill) => if is_checked { target.label <= fill.actual <= target.upper }
+      :rejected(fill, reason) => is_checked
+        and target.label <= fill.measured <= target.upper
+        and match reason {
+          :underweight => fill.actual < target.label
+          :overweight => fill.actual > target.upper
+        }
+      :missed(_) => true
+    }
+  }
+
+  // A rejected jar's kimchi goes to rework, once, and no other jar's does.
+  claim if result?.outcome is some(:rejected(fill, _)) {
+    Ring.rework_jar.calls.size == 1
+      and every Ring.rework_jar(_, tipped) returned _ { tipped == fill }
+  } else {
+    Ring.rework_jar never called
+  }
+
+  // The checkweigher takes in each checked jar that got kimchi, and nothing else. That jar's report
+  // shows the trim that it was filled with.
+  claim if is_checked
+      and result is some(report)
+      and report.outcome is :filled(fill) | :rejected(fill, _) {
+    checkweigher.has_counted(old @checkweigher, @checkweigher, fill, report.target)
+      and checkweigher.has_learned(old @checkweigher, @checkweigher, fill, report.target)
+      and report.trim is some(trim)
+      and trim.units == checkweigher.trim_of(old @checkweigher, report.target)
+  } else {
+    identical(@checkweigher, old @checkweigher) and result?.trim is none
   }
 
   // A jar gets what the ring chose for its target, and is missed only if the ring found nothing.
@@ -229,11 +268,13 @@ pub fn Weigher.give_up_line(edit self) -> List<Report> {
       and report.outcome is :missed(miss)
       and miss.reason is :shutdown
       and describes(miss, @ring.hoppers)
+      and report.trim is none
   }
 
   // No kimchi moves, and each jar is counted as missed.
   claim identical(@ring, old @ring) and @missed == old @missed + result.size
   claim @signaled == old @signaled and @giveaway == old @giveaway and @short == old @short
+  claim identical(@checkweigher, old @checkweigher)
 
   var reports = List<Report>()
   while @waiting.first() is some(jar) {
@@ -247,6 +288,7 @@ pub fn Weigher.give_up_line(edit self) -> List<Report> {
 // Takes the first jar out of the line. If it was filled, the checkweigher may still reject it.
 fn Weigher.finish_jar(edit self, take at_chute: Outcome) -> Report {
   require not @waiting.is_empty()
+  proved require at_chute is :filled(_) | :missed(_)
 
   Jar { target, is_checked } = @waiting.remove(0)
   var outcome = at_chute, trim: Grams? = none
@@ -261,7 +303,10 @@ fn Weigher.finish_jar(edit self, take at_chute: Outcome) -> Report {
       if fill.actual < target.label { @short += 1 }
       add_to_total(edit @giveaway, giveaway(fill, target))
     }
-    :rejected(fill, _) => @ring.rework_jar(fill)
+    :rejected(fill, _) => {
+      @rejected += 1
+      @ring.rework_jar(fill)
+    }
     :missed(_) => @missed += 1
   }
 

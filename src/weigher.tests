@@ -238,7 +238,7 @@ test "with room between the limits, sticky jars really average their aim, and fe
   }
 
   expect (weights.sum().div(weights.size, :half_even) - 525).abs() <= 1
-  expect weigher.checkweigher.rejected() < 180 and weigher.short == 0 and weigher.missed == 0
+  expect weigher.rejected < 180 and weigher.short == 0 and weigher.missed == 0
 }
 
 type Step =
@@ -309,7 +309,7 @@ test "the rules hold whatever the plant does" (
     ring = weigher.ring
     expect ring.fed == packed + ring.reworked + ring.held() + ring.stuck()
     expect weigher.filled == filled and weigher.missed == finished - filled - rejected
-    expect weigher.checkweigher.rejected() == rejected
+    expect weigher.rejected == rejected
     expect weigher.giveaway == excess and weigher.short == short
   }
 
