@@ -516,7 +516,7 @@ test "a client that has stopped reading can't delay others' reports, or the exit
 }
 
 // A client that signals a jar of its own, or else repeats the number of the latest one.
-data Client { jar: JarKind?, leaves: Bool }
+data Client { jar: JarKind?, is_checked: Bool, leaves: Bool }
 
 table JarKind | target: Str         | label: Str {
   usual       | "500 505 520"       | "500.0"
@@ -530,16 +530,20 @@ test "each jar gets one true report, which all are told, whenever the server sto
   wait_ticks: u8,
   ticks_before_stop: u8,
   is_fast: Bool,
+  is_sticky: Bool,
 ) with scenarios {
   jar_wait = weigher.tick_time * wait_ticks
-  with_server(["--speed", if is_fast { "3" } else { "1" }, "--jar-wait", "{jar_wait}"], () => {
+  speed = if is_fast { "3" } else { "1" }
+  stickiness = if is_sticky { "60" } else { "3" }
+  with_server(["--speed", speed, "--jar-wait", "{jar_wait}", "--stickiness", stickiness], () => {
     _ = send("screen", "watch\n")
     var jars = List<JarKind>(), asked_for = List<Size>(), heard = List<Text>()
     for i, client in clients {
       if client.jar is not none or jars.is_empty() {
         kind = client.jar else :usual
         jars.push(kind)
-        _ = send("plant", "target {kind.target}\n")
+        check = if client.is_checked { "on" } else { "off" }
+        _ = send("plant", "check {check}\ntarget {kind.target}\n")
       }
 
       asked_for.push(jars.size)
@@ -578,9 +582,12 @@ test "each jar gets one true report, which all are told, whenever the server sto
     books.add(last_words("clerk"))
     [_, stats, mass] = books.lines() else panic("the clerk got {books}")
     fills = reports.filter(report => report.starts_with("fill "))
+    rejected = reports.count(report => report.starts_with("reject "))
+    missed = jars.size - fills.size - rejected
     expect stats.starts_with(
-      "stats signaled={jars.size} filled={fills.size} missed={jars.size - fills.size} waiting=0 "
+      "stats signaled={jars.size} filled={fills.size} missed={missed} waiting=0 "
     )
+    expect stats.ends_with(" rejected={rejected}")
     packed = fills.sum(fill => grams(fill, "actual"))
     expect grams(mass, "packed") == packed
     expect grams(mass, "fed")
