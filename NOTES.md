@@ -1,24 +1,28 @@
 # Notes
 
 ## Open questions about the spec
-None.
+1. Should `fed` and `signaled` start a shift at zero? The kimchi in the hoppers and the jars in line outlast a `reset`, so from zero a shift would pack kimchi that it was never fed, and fill jars that it was never signaled (rules 4 and 10). For now they start at what's carried over. So adding up several shifts' `fed` or `signaled` counts that twice. Starting at zero would need a new field in `mass` and in `stats`, for what's carried over.
+2. Does plant software take its next jar number from `signaled` + 1, as README.md used to advise? After a `reset` that can be an old jar's number, which gets the old report and no kimchi, since the numbers have to carry on (rule 3). README.md now gives other ways. A field in `stats` would be simpler, but the ticket doesn't ask for one.
 
 ## Rules that must always hold
 1. No jar gets a combination that measures less than its label weight or more than its upper limit, whatever the trim.
 2. A hopper whose scale hasn't settled is never emptied into a jar.
-3. A ready signal gets at most one fill, even if it's sent again with its number before a restart.
-4. Every gram that was fed is in a packed jar, in the rework bin, in a hopper or stuck to one. A rejected jar's kimchi is in the rework bin.
+3. A ready signal gets at most one fill, even if it's sent again with its number before a restart, in whichever shift.
+4. Every gram that was fed is in a packed jar, in the rework bin, in a hopper or stuck to one. A rejected jar's kimchi is in the rework bin. The weights in `mass` add up in every shift.
 5. A jar gets the best combination on offer, and is missed only if none fits or a shutdown gives up the line. A miss gives its true reason.
 6. No run of targets and signals can crash the machine, which would lose its books.
 7. Every jar that joined the line gets exactly one report, a fill, a miss or a reject, even when SIGTERM stops the server, and its client and the watchers are told the same.
 8. A jar that's reported as missed got no kimchi.
 9. No checked jar is packed with less than its label or more than its upper limit really in it, and none within those limits is rejected.
+10. Each finished jar is counted as filled, missed or rejected in exactly one shift, however busy the line is. A shift's `signaled` is those jars and the ones that are waiting.
+11. A reset never changes which portions a jar gets.
 
 ## Other rules
 - The limits bind the measured total. What an unchecked jar really gets may be under its label or over its upper limit, also after a change of target, and is reported.
 - A jar takes the best combination on offer as soon as one fits. A plant that wants closer fills narrows its limits.
 - Each jar that a portion has waited for is worth 0.1 g of distance from the aim, and never overrides the limits.
-- There's one line, so all clients share one series of jar numbers. Nothing is saved, and a restart begins a new series.
+- There's one line, so all clients share one series of jar numbers. Nothing is saved, and a restart begins a new series. The numbers and the saved reports carry on through a `reset`.
+- A jar is counted in the shift in which it's finished. A shift's `signaled` starts at the jars that are waiting, and its `fed` at what's held and stuck. Its other counts start at zero.
 - Anyone who can reach the port may run the machine.
 - The machine moves in ticks of 50 ms, and stands still until it has a target. It finishes at most 80 jars a minute, and a jar's wait starts when it reaches the chute.
 - A jar stays in line if its client disconnects, and a missed or rejected jar is never filled later.
