@@ -70,7 +70,7 @@ fn set_check(is_on: Bool) -> Text {
 
 fn last_finished_jar() -> Size { shared_state.read(Shared, state => state.weigher.finished()) }
 
-fn last_signaled_jar() -> Size { shared_state.read(Shared, state => state.weigher.signaled) }
+fn last_signaled_jar() -> Size { shared_state.read(Shared, state => state.weigher.last_jar) }
 
 // Replies when the jar is finished. If the client leaves first, the jar still stays in line.
 fn signal_jar(edit connection: listener.Connection, number: JarNumber?) -> Text {

@@ -42,6 +42,7 @@ pub type Weigher {
   pub readonly waiting: List<Jar> = [],  // in order
   conveyor_ticks: Size = 0,  // until the next jar can be under the chute
   stood_for: Duration = 0s,  // how long the first jar has been there
+  pub readonly last_jar: Size = 0,  // the number of the latest jar to join the line
   pub readonly signaled: Size = 0,
   pub readonly filled: Size = 0,
   pub readonly missed: Size = 0,
@@ -51,6 +52,7 @@ pub type Weigher {
 }
   // Each signal is filled, missed, rejected or waiting, and only one of those.
   claim @signaled == @filled + @missed + @rejected + @waiting.size
+  claim @signaled <= @last_jar
   claim @short <= @filled and @checkweigher.passed <= @filled
   claim @rejected == @checkweigher.underweight + @checkweigher.overweight
 
@@ -61,7 +63,7 @@ pub type Weigher {
 pub fn Weigher.new(take ring: Ring, jar_wait: Duration) -> Weigher { Weigher { ring, jar_wait } }
 
 // The jars up to this number have been filled, missed or rejected.
-pub fn Weigher.finished(self) -> Size { @filled + @missed + @rejected }
+pub fn Weigher.finished(self) -> Size { @last_jar - @waiting.size }
 
 // What a signal would put in line now, or none if there's no target.
 fn Weigher.next_jar(self) -> Jar? { Jar { target: try @target, is_checked: @is_checking } }
@@ -77,12 +79,19 @@ pub fn giveaway(fill: Fill, target: Target) -> Grams { fill.measured - target.la
 // Puts the next jar in line, and returns its number. If the client gives a `number` that was
 // already signaled, that's a repeat, and it changes nothing.
 pub fn Weigher.signal(edit self, number: JarNumber? = none) -> Size fails Refusal {
-  claim identical(self, Weigher { ..old self, waiting: @waiting, signaled: @signaled })
+  claim identical(self, Weigher {
+    ..old self,
+    waiting: @waiting,
+    last_jar: @last_jar,
+    signaled: @signaled,
+  })
+
   claim if number is some(jar) and succeeds { result == jar }
-  claim if number is some(jar) and jar <= old @signaled {
+  claim if number is some(jar) and jar <= old @last_jar {
     succeeds and identical(self, old self)
   } else if succeeds {
-    result == old @signaled + 1
+    result == old @last_jar + 1
+      and @last_jar == result
       and old @target is some(target)
       and @waiting == old @waiting + [Jar { target, is_checked: @is_checking }]
   } else {
@@ -90,9 +99,9 @@ pub fn Weigher.signal(edit self, number: JarNumber? = none) -> Size fails Refusa
   }
 
   // A new jar is refused only for a reason that's true.
-  claim if number is some(jar) and jar > old @signaled + 1 {
+  claim if number is some(jar) and jar > old @last_jar + 1 {
     fails :out_of_order
-  } else if number is none or number == old @signaled + 1 {
+  } else if number is none or number == old @last_jar + 1 {
     if old @target is none {
       fails :no_target
     } else if old @waiting.size >= 100 {
@@ -103,15 +112,16 @@ pub fn Weigher.signal(edit self, number: JarNumber? = none) -> Size fails Refusa
   }
 
   if number is some(jar) {
-    if jar <= @signaled { return jar }
-    if jar > @signaled + 1 { fail Refusal.out_of_order }
+    if jar <= @last_jar { return jar }
+    if jar > @last_jar + 1 { fail Refusal.out_of_order }
   }
 
   next = @next_jar() else fail Refusal.no_target
   if @waiting.size >= max_waiting_jars { fail Refusal.line_full }
   @waiting.push(next)
   @signaled += 1
-  @signaled
+  @last_jar += 1
+  @last_jar
 }
 
 // Moves on by one tick, and returns a report if that finished a jar.
@@ -121,7 +131,7 @@ pub fn Weigher.tick(edit self) -> Report? {
   claim never panics except [total_is_too_large, "deep recursion"]
   claim terminates
   claim @signaled == old @signaled and @target == old @target and @jar_wait == old @jar_wait
-  claim @is_checking == old @is_checking
+  claim @is_checking == old @is_checking and @last_jar == old @last_jar
 
   // A report is for the first jar in line, which then leaves it for good.
   claim match result {
@@ -274,7 +284,7 @@ pub fn Weigher.give_up_line(edit self) -> List<Report> {
   // No kimchi moves, and each jar is counted as missed.
   claim identical(@ring, old @ring) and @missed == old @missed + result.size
   claim @signaled == old @signaled and @giveaway == old @giveaway and @short == old @short
-  claim identical(@checkweigher, old @checkweigher)
+  claim identical(@checkweigher, old @checkweigher) and @last_jar == old @last_jar
 
   var reports = List<Report>()
   while @waiting.first() is some(jar) {
