@@ -21,6 +21,11 @@ pub type Checkweigher {
 
 pub fn Checkweigher.new() -> Checkweigher { Checkweigher {} }
 
+// Starts the counts afresh, and keeps the trim.
+pub fn Checkweigher.start_shift(edit self) {
+  self = Checkweigher { trim: @trim, trim_label: @trim_label }
+}
+
 // The trim for a target's label, in tenths of a gram.
 pub spec fn trim_of(scale: Checkweigher, target: Target) -> Int {
   if scale.trim_label is some(label) and label == target.label { scale.trim.units } else { 0 }

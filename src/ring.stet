@@ -12,7 +12,8 @@ pub type HopperCount = Int where 8 <= it <= 24
 pub type Ring {
   pub readonly hoppers: List<Hopper>,
   kimchi: Kimchi,
-  pub readonly fed: Grams = 0,
+  // These are the books of the current shift.
+  pub readonly fed: Grams = 0,  // includes what the hoppers had when the shift began
   pub readonly packed: Grams = 0,
   pub readonly reworked: Grams = 0,  // dropped into the rework bin
 }
@@ -53,6 +54,13 @@ pub fn Ring.stuck(self) -> Grams { @hoppers.sum(hopper => hopper.residue) }
 // The five weights that `mass` shows add up.
 pub proof fn books_balance(ring: Ring) {
   claim ring.fed == ring.packed + ring.reworked + ring.held() + ring.stuck()
+}
+
+// Opens new books. What's in the hoppers is carried over as fed, since this shift will pack it.
+pub fn Ring.start_shift(edit self) {
+  @fed = @held() + @stuck()
+  @packed = 0
+  @reworked = 0
 }
 
 pub fn Ring.offers(self) -> List<Portion?> {

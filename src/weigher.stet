@@ -43,7 +43,9 @@ pub type Weigher {
   conveyor_ticks: Size = 0,  // until the next jar can be under the chute
   stood_for: Duration = 0s,  // how long the first jar has been there
   pub readonly last_jar: Size = 0,  // the number of the latest jar to join the line
-  pub readonly signaled: Size = 0,
+
+  // These count for the current shift.
+  pub readonly signaled: Size = 0,  // includes the jars that were waiting when it began
   pub readonly filled: Size = 0,
   pub readonly missed: Size = 0,
   pub readonly rejected: Size = 0,
@@ -293,6 +295,19 @@ pub fn Weigher.give_up_line(edit self) -> List<Report> {
   }
 
   reports
+}
+
+// Starts the counts afresh, while the machine carries on. The jars in line are carried over as
+// signaled, since this shift will finish them.
+pub fn Weigher.start_shift(edit self) {
+  @ring.start_shift()
+  @checkweigher.start_shift()
+  @signaled = @waiting.size
+  @filled = 0
+  @missed = 0
+  @rejected = 0
+  @giveaway = 0
+  @short = 0
 }
 
 // Takes the first jar out of the line. If it was filled, the checkweigher may still reject it.

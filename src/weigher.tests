@@ -241,12 +241,39 @@ test "with room between the limits, sticky jars really average their aim, and fe
   expect weigher.rejected < 180 and weigher.short == 0 and weigher.missed == 0
 }
 
+test "a new shift starts from the jars in line and the kimchi in the hoppers" {
+  var weigher = sticky_weigher()
+  for number in 0..50 {
+    weigher.is_checking = number >= 5
+    _ = weigher.signal()
+  }
+
+  while weigher.finished() < 47 { _ = weigher.tick() }
+  expect weigher.short > 0 and weigher.rejected > 0 and weigher.checkweigher.excess > 0
+  in_hoppers = weigher.ring.fed - weigher.ring.packed - weigher.ring.reworked
+  trim = weigher.checkweigher.trim_for(jar)
+
+  weigher.start_shift()
+  expect (weigher.signaled, weigher.filled, weigher.missed, weigher.rejected) == (3, 0, 0, 0)
+  expect weigher.giveaway == 0 and weigher.short == 0
+  expect weigher.ring.fed == in_hoppers and weigher.ring.packed == 0 and weigher.ring.reworked == 0
+  scale = weigher.checkweigher
+  expect (scale.passed, scale.underweight, scale.overweight) == (0, 0, 0) and scale.excess == 0
+  expect trim > 0 and scale.trim_for(jar) == trim
+
+  // The jars keep their numbers, so a repeat from the last shift is still a repeat.
+  expect weigher.signal(4) == 4 and weigher.signal(50) == 50 and weigher.signal() == 51
+  expect weigher.run_for(10s).map(report => report.jar) == [48, 49, 50, 51]
+  expect weigher.signaled == 4 and weigher.filled + weigher.missed + weigher.rejected == 4
+}
+
 type Step =
   | set_target(label: Label, to_aim: u8, to_upper: u8)
   | set_checking(Bool)
   | signal
   | signal_number(u8)
   | run(ticks: u8)
+  | start_shift
 
 type Label = Int where 50 <= it <= 9900
 
@@ -260,7 +287,7 @@ test "the rules hold whatever the plant does" (
 ) {
   var weigher = Weigher(Ring(size, Kimchi(seed, stickiness)), tick_time * wait_ticks)
   var target = jar, is_checked = false, jars = List<Jar>(), finished = 0, packed: Grams = 0
-  var filled = 0, rejected = 0, short = 0, excess: Grams = 0
+  var filled = 0, rejected = 0, short = 0, excess: Grams = 0, in_earlier_shifts = 0
   weigher.target = target
   for step in steps {
     match step {
@@ -281,6 +308,15 @@ test "the rules hold whatever the plant does" (
       :signal_number(number) => {
         if 1 <= number <= jars.size { expect weigher.signal(number) == number }
         if number > jars.size + 1 { expect weigher.signal(number) fails :out_of_order }
+      }
+      :start_shift => {
+        weigher.start_shift()
+        in_earlier_shifts = finished
+        filled = 0
+        rejected = 0
+        short = 0
+        packed = 0
+        excess = 0
       }
       :run(ticks) => for report in weigher.run_for(tick_time * ticks) {
         expect report.jar == finished + 1 and report.target == jars[finished].target
@@ -308,7 +344,8 @@ test "the rules hold whatever the plant does" (
 
     ring = weigher.ring
     expect ring.fed == packed + ring.reworked + ring.held() + ring.stuck()
-    expect weigher.filled == filled and weigher.missed == finished - filled - rejected
+    expect weigher.signaled == jars.size - in_earlier_shifts and weigher.filled == filled
+    expect weigher.missed == finished - in_earlier_shifts - filled - rejected
     expect weigher.rejected == rejected
     expect weigher.giveaway == excess and weigher.short == short
   }
@@ -379,5 +416,43 @@ test "checking gives what a plant would get by correcting the aim by hand" (
 
     for _ in 0..order.ticks { expect weigher.tick() == plant.tick(next) }
     expect weigher.ring.hoppers == plant.machine.ring.hoppers
+  }
+}
+
+// The figures that a plant would add up over its shifts, with weights in tenths of a gram.
+fn Weigher.figures(self) -> List<Int> {
+  scale = @checkweigher
+  [@filled, @missed, @rejected, @short, scale.passed, scale.underweight, scale.overweight]
+    + [@giveaway, scale.excess, @ring.packed, @ring.reworked].map(weight => weight.units)
+}
+
+test "handovers change no jar, and the shifts add up to a run that has none" (
+  seed: Int,
+  stickiness: Stickiness,
+  wait_ticks: u8,
+  orders: [Order; 12],
+  shift_ticks: u8,
+) {
+  var weigher = Weigher(Ring(10, Kimchi(seed, stickiness)), tick_time * (wait_ticks % 60))
+  var unbroken = copy weigher, closed = weigher.figures(), ticks = 0
+  for order in orders {
+    weigher.target = order_targets[order.target % order_targets.size]
+    weigher.is_checking = order.is_checked
+    unbroken.target = weigher.target
+    unbroken.is_checking = order.is_checked
+    for _ in 0..order.jars % 8 { expect weigher.signal() == unbroken.signal() }
+
+    for _ in 0..order.ticks {
+      if ticks % (Int(shift_ticks) + 1) == 0 {
+        for i, figure in weigher.figures() { closed[i] += figure }
+        weigher.start_shift()
+      }
+
+      expect weigher.tick() == unbroken.tick()
+      ticks += 1
+    }
+
+    expect weigher.ring.hoppers == unbroken.ring.hoppers
+    for i, figure in weigher.figures() { expect closed[i] + figure == unbroken.figures()[i] }
   }
 }
