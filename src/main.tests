@@ -825,3 +825,75 @@ test "a reject during a shutdown goes to its client, a repeat and a watcher" wit
     expect last_words("screen") == reports.join("")
   })
 }
+
+const zero_stats = "stats signaled=0 filled=0 missed=0 waiting=0 giveaway=0.0 short=0 rejected=0\n"
+
+test "a reset needs no target, and can be sent again" with scenarios {
+  with_server(() => {
+    zeros = zero_stats
+      + "check state=off trim=0.0 passed=0 underweight=0 overweight=0 excess=0.0\n"
+      + "mass fed=0.0 packed=0.0 reworked=0.0 held=0.0 stuck=0.0\n"
+    expect send("a", "reset\n") == zeros and send("a", "reset\n") == zeros
+    expect send("a", "target\n") == "error no_target\n"
+  })
+}
+
+test "a reset gives the closing figures, and the machine carries on" with scenarios {
+  with_server(["--stickiness", "30"], () => {
+    start_checking("500 505 520")
+    for report in sticky_reports { expect send_at_rest("ready") == report }
+    expect send_at_rest("reset")
+      == "stats signaled=4 filled=2 missed=0 waiting=0 giveaway=15.0 short=0 rejected=2\n"
+        + "check state=on trim=4.3 passed=2 underweight=2 overweight=0 excess=1.5\n"
+        + "mass fed=4253.5 packed=1001.5 reworked=1251.3 held=1965.4 stuck=35.3\n"
+
+    expect send("b", "stats\n") == zero_stats
+    expect send("b", "check\n")
+      == "check state=on trim=4.3 passed=0 underweight=0 overweight=0 excess=0.0\n"
+    expect send("b", "mass\n") == "mass fed=2000.7 packed=0.0 reworked=0.0 held=1965.4 stuck=35.3\n"
+    expect send("b", "target\n") == "target label=500.0 aim=505.0 upper=520.0\n"
+
+    expect send_at_rest("ready")
+      == "reject jar=5 label=500.0 reason=underweight measured=509.2 actual=491.3"
+        + " hoppers=4,6,7,12 trim=4.3\n"
+    expect send("a", "stats\n")
+      == "stats signaled=1 filled=0 missed=0 waiting=0 giveaway=0.0 short=0 rejected=1\n"
+    expect send("a", "check\n")
+      == "check state=on trim=6.0 passed=0 underweight=1 overweight=0 excess=0.0\n"
+  })
+}
+
+test "a reset starts the giveaway and the short jars afresh" with scenarios {
+  with_server(["--stickiness", "30"], () => {
+    start_packing()
+    for _ in 0..2 { _ = send_at_rest("ready") }
+    expect send_at_rest("reset")
+      .starts_with("stats signaled=2 filled=2 missed=0 waiting=0 giveaway=9.8 short=2 rejected=0\n")
+    expect send_at_rest("ready")
+      == "fill jar=3 label=500.0 measured=504.7 giveaway=4.7 actual=493.3 hoppers=3,4,7,14\n"
+    expect send("a", "stats\n")
+      == "stats signaled=1 filled=1 missed=0 waiting=0 giveaway=4.7 short=1 rejected=0\n"
+  })
+}
+
+test "a reset starts the misses afresh" with scenarios {
+  with_server(["--hoppers", "8", "--jar-wait", "0s"], () => {
+    _ = send("a", "target 500 500 500\n")
+    expect send_at_rest("ready").starts_with("miss jar=1 ")
+    expect send_at_rest("reset").starts_with("stats signaled=1 filled=0 missed=1 ")
+    _ = send_at_rest("target 500 505 520")
+    _ = send_at_rest("ready")
+    expect send("a", "stats\n")
+      == "stats signaled=1 filled=1 missed=0 waiting=0 giveaway=5.7 short=0 rejected=0\n"
+  })
+}
+
+test "a reset with anything else on its line resets nothing" with scenarios {
+  with_server(() => {
+    start_packing()
+    _ = send_at_rest("ready")
+    reply = write_bytes("a", "reset now\n", 1s)
+    expect reply.bytes() == "error bad_command\n" and reply.is_closed()
+    expect send("b", "stats\n").starts_with("stats signaled=1 filled=1 ")
+  })
+}

@@ -13,6 +13,7 @@ pub type Command =
   | hoppers
   | mass
   | stats
+  | reset
 
 pub fn parse_command(line: [u8]) -> Command? {
   match (try line.utf8()).words().list() {
@@ -28,6 +29,7 @@ pub fn parse_command(line: [u8]) -> Command? {
     ["hoppers"] => :hoppers
     ["mass"] => :mass
     ["stats"] => :stats
+    ["reset"] => :reset
     else => none
   }
 }
@@ -87,6 +89,10 @@ pub fn mass_line(ring: Ring) -> Text {
     + " held={ring.held()} stuck={ring.stuck()}\n"
 }
 
+pub fn closing_lines(machine: Weigher) -> Text {
+  stats_line(machine) + check_line(machine) + mass_line(machine.ring)
+}
+
 expect parse_command("target 500 502.5 520") == :set_target(500, 502.5, 520)
 expect parse_command("target 500 502.55 520") is none
 expect parse_command("target 500 505") is none
@@ -95,5 +101,6 @@ expect parse_command("check ON") is none
 expect parse_command("ready 7") == :ready(7)
 expect parse_command("ready 0") is none
 expect parse_command("ready seven") is none
+expect parse_command("reset now") is none
 expect parse_command("") is none
 expect parse_command([0xff]) is none

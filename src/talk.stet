@@ -36,6 +36,7 @@ pub fn handle_connection(edit connection: listener.Connection) {
       :hoppers => shared_state.read(Shared, state => protocol.hopper_lines(state.weigher.ring))
       :mass => shared_state.read(Shared, state => protocol.mass_line(state.weigher.ring))
       :stats => shared_state.read(Shared, state => protocol.stats_line(state.weigher))
+      :reset => hand_over()
     }
 
     connection.send(reply)
@@ -65,6 +66,15 @@ fn set_check(is_on: Bool) -> Text {
   shared_state.change(Shared, (state, _) => {
     state.weigher.is_checking = is_on
     protocol.check_line(state.weigher)
+  })
+}
+
+// This is one change, so that no jar can finish between the closing figures and the new shift.
+fn hand_over() -> Text {
+  shared_state.change(Shared, (state, _) => {
+    closing = protocol.closing_lines(state.weigher)
+    state.weigher.start_shift()
+    closing
   })
 }
 
