@@ -897,3 +897,94 @@ test "a reset with anything else on its line resets nothing" with scenarios {
     expect send("b", "stats\n").starts_with("stats signaled=1 filled=1 ")
   })
 }
+
+test "a jar from an earlier shift keeps its number, and gets no second fill" with scenarios {
+  with_server(() => {
+    start_packing()
+    fill = send("a", "ready 1\n")
+    _ = send("plant", "reset\n")
+    expect send("screen", "watch\n") == "watching next=2\n"
+    expect send("a", "ready 1\n") == fill and send("a", "ready 3\n") == "error out_of_order\n"
+    wait(5s)
+    expect send("a", "stats\n") == zero_stats and grams(send("a", "mass\n"), "packed") == 0
+    expect send("a", "ready 2\n").starts_with("fill jar=2 ")
+  })
+}
+
+test "jars in line go on into the next shift, and a watcher sees only them" with scenarios {
+  with_server(() => {
+    line_up_jars(0)
+    first = send("a", "ready\n")
+    for jar in 2..=4 { send_ahead("client-{jar}", "ready {jar}\n") }
+
+    // The reply comes at once, even though this client's next command has to wait.
+    closing = write_bytes("a", "reset\nready 4\n", 100ms).bytes().utf8_lossy()
+    expect closing.starts_with("stats signaled=4 filled=1 missed=0 waiting=3 ")
+    expect closing.lines().size == 3
+    expect send("plant", "stats\n").starts_with("stats signaled=3 filled=0 missed=0 waiting=3 ")
+
+    fills = List.filled_by(3, i => send("client-{i + 2}", ""))
+    expect fills.map(fill => field(fill, "jar")) == ["2", "3", "4"] and send("a", "") == fills[2]
+    expect send("screen", "") == first + fills.join("")
+    expect send("plant", "stats\n").starts_with("stats signaled=3 filled=3 missed=0 waiting=0 ")
+    expect grams(send("plant", "mass\n"), "packed") == fills.sum(fill => grams(fill, "actual"))
+  })
+}
+
+fn count(line: Str, name: Str) -> Int { field(line, name).to_int() else panic("not a count") }
+
+// `shifts` are replies to `reset`. Each has to add up, and between them they count each report
+// once.
+fn expect_counted_once(shifts: [Text], reports: [Text]) {
+  for shift in shifts {
+    expect count(shift, "signaled")
+      == ["filled", "missed", "rejected", "waiting"].sum(name => count(shift, name))
+    expect grams(shift, "fed")
+      == ["packed", "reworked", "held", "stuck"].sum(name => grams(shift, name))
+  }
+
+  for (name, start) in [("filled", "fill "), ("missed", "miss "), ("rejected", "reject ")] {
+    expect shifts.sum(shift => count(shift, name))
+      == reports.count(report => report.starts_with(start))
+  }
+
+  expect shifts.sum(shift => grams(shift, "packed"))
+    == reports.filter(report => report.starts_with("fill ")).sum(fill => grams(fill, "actual"))
+}
+
+test "clients that signal and reset at once get each jar counted in one shift" with scenarios {
+  with_server(["--stickiness", "10", "--hoppers", "8", "--jar-wait", "0s", "--speed", "50"], () => {
+    _ = send("plant", "check on\n")
+    start_packing()
+    replies = simulate(only: [], () => tasks.map_index(3, i => {
+      send_for_lines("client-{i}", "ready\nreset\n".repeat(4), 16)
+    }))
+
+    var reports = List<Text>(), shifts: List<Text> = [send("plant", "reset\n")]
+    for reply in replies {
+      for lines in reply.lines().chunks(4) {
+        reports.push(lines[0])
+        shifts.push(lines[1..].join("\n"))
+      }
+    }
+
+    expect reports.map(report => count(report, "jar")).sorted() == List.filled_by(12, i => i + 1)
+    expect_counted_once(shifts, reports)
+  })
+}
+
+test "resets before and during a shutdown lose no report, and no count" with scenarios {
+  with_server(() => {
+    line_up_jars(8)
+    var shifts: List<Text> = [send("plant", "reset\n")]
+    send_ahead("a", "ready 2\nreset\nready 8\nreset\n")
+    expect 3000 <= stop_cleanly() <= 3200
+
+    reports = List.filled_by(8, i => last_words("client-{i + 1}"))
+    expect reports[7].starts_with("miss jar=8 ") and last_words("screen") == reports.join("")
+    replies = last_words("a")
+    for lines in replies.lines().chunks(4) { shifts.push(lines[1..].join("\n")) }
+    expect shifts.size == 3
+    expect_counted_once(shifts, reports)
+  })
+}
