@@ -1,6 +1,6 @@
 // Runs the built server at its largest: 24 hoppers, a full line of 100 clients, and more jars than
-// it keeps reports for, first unchecked and then checked. It runs in an empty folder, with the
-// program in PROGRAM and a port in PORT.
+// it keeps reports for, first unchecked, then checked, and then with constant handovers. It runs in
+// an empty folder, with the program in PROGRAM and a port in PORT.
 import exec
 import net
 import settings
@@ -20,10 +20,14 @@ fn ask(edit connection: Connection, command: Str) -> Text {
   read_reply(edit connection)
 }
 
-fn grams(line: Str, name: Str) -> Grams {
-  value = line.words().filter_map(word => word.strip_prefix("{name}=")).first()
-  Grams.read(value else "") else panic("no {name} in {line}")
+fn field(line: Str, name: Str) -> Text {
+  line.words().filter_map(word => word.strip_prefix("{name}=")).first()
+    else panic("no {name} in {line}")
 }
+
+fn grams(line: Str, name: Str) -> Grams { Grams.read(field(line, name)) else panic("not a weight") }
+
+fn count(line: Str, name: Str) -> Int { field(line, name).to_int() else panic("not a count") }
 
 // Returns the reports that one client got.
 fn signal_jars(port: net.Port) -> List<Text> {
@@ -118,6 +122,59 @@ fn run_checked_shift(port: net.Port) {
   if grams(mass, "fed") != packed + elsewhere { panic("the books don't add up: {mass}") }
 }
 
+// Returns the closing figures as one line, once it has checked that they add up.
+fn hand_over(edit clerk: Connection) -> Text {
+  stats = ask(edit clerk, "reset")
+  check = read_reply(edit clerk)
+  shift = "{stats} {check} {read_reply(edit clerk)}"
+  jars = ["filled", "missed", "rejected", "waiting"].sum(name => count(shift, name))
+  kimchi = ["packed", "reworked", "held", "stuck"].sum(name => grams(shift, name))
+  if count(shift, "signaled") != jars or grams(shift, "fed") != kimchi {
+    panic("a shift doesn't add up: {shift}")
+  }
+
+  shift
+}
+
+// Ends a shift every millisecond or so, until the shifts have counted all of the clients' jars.
+fn keep_handing_over(edit clerk: Connection) -> List<Text> {
+  var shifts = List<Text>(), finished = 0
+  deadline = Clock.monotonic() + 2m
+  while finished < clients * jars_each and tasks.sleep(1ms) is :woke {
+    if Clock.monotonic() > deadline { panic("the shifts counted only {finished} jars") }
+    shift = hand_over(edit clerk)
+    finished += count(shift, "signaled") - count(shift, "waiting")
+    shifts.push(shift)
+  }
+
+  shifts
+}
+
+// Goes on from run_checked_shift, with handovers while the line is full.
+fn run_short_shifts(port: net.Port) {
+  socket = net.connect("127.0.0.1", port)
+  var clerk = listener.wrap_outgoing(socket.id(), 60s)
+  _ = hand_over(edit clerk)
+  (shifts, replies) = tasks.all(
+    () => keep_handing_over(edit clerk),
+    () => tasks.map_index(clients, _ => signal_jars(port)),
+  )
+
+  reports = replies.flat_map(list => list)
+  for (name, start) in [("filled", "fill "), ("missed", "miss "), ("rejected", "reject ")] {
+    counted = shifts.sum(shift => count(shift, name))
+    reported = reports.count(report => report.starts_with(start))
+    if counted != reported {
+      panic("the shifts have {name}={counted}, and not {reported}")
+    }
+  }
+
+  fills = reports.filter(report => report.starts_with("fill "))
+  if shifts.sum(shift => grams(shift, "packed")) != fills.sum(fill => grams(fill, "actual")) {
+    panic("the shifts didn't pack what was reported")
+  }
+}
+
 fn main() {
   program = Env.get("PROGRAM") else panic("PROGRAM isn't set")
   port = settings.port("PORT") else panic("PORT isn't set")
@@ -135,6 +192,7 @@ fn main() {
 
   run_shift(port)
   run_checked_shift(port)
+  run_short_shifts(port)
 
   // On Windows, :term is a kill.
   stopped = exec.stop(server, :term, 10s)
