@@ -58,9 +58,17 @@ pub proof fn books_balance(ring: Ring) {
 
 // Opens new books. What's in the hoppers is carried over as fed, since this shift will pack it.
 pub fn Ring.start_shift(edit self) {
+  claim @packed == 0 and @reworked == 0 and @fed == old @fed - old @packed - old @reworked
+  claim has_same_kimchi(self, old self)
+
   @fed = @held() + @stuck()
   @packed = 0
   @reworked = 0
+}
+
+// Whatever their books say, these rings have the same portions, and will get the same next ones.
+pub spec fn has_same_kimchi(a: Ring, b: Ring) -> Bool {
+  identical(a.hoppers, b.hoppers) and identical(a.kimchi, b.kimchi)
 }
 
 pub fn Ring.offers(self) -> List<Portion?> {

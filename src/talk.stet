@@ -71,6 +71,15 @@ fn set_check(is_on: Bool) -> Text {
 
 // This is one change, so that no jar can finish between the closing figures and the new shift.
 fn hand_over() -> Text {
+  claim shared_state.change.calls.size == 1 and shared_state.read never called
+
+  // The reply describes the machine exactly as it was when its shift ended.
+  claim last protocol.closing_lines returned shown and result == shown
+  claim after protocol.closing_lines returned _ { Weigher.start_shift called }
+  claim before Weigher.start_shift(ended) {
+    last protocol.closing_lines(described) returned _ and identical(described, ended)
+  }
+
   shared_state.change(Shared, (state, _) => {
     closing = protocol.closing_lines(state.weigher)
     state.weigher.start_shift()

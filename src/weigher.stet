@@ -300,6 +300,21 @@ pub fn Weigher.give_up_line(edit self) -> List<Report> {
 // Starts the counts afresh, while the machine carries on. The jars in line are carried over as
 // signaled, since this shift will finish them.
 pub fn Weigher.start_shift(edit self) {
+  // Nothing that the last shift counted is counted again, and nothing that it left is lost.
+  claim @filled == 0 and @missed == 0 and @rejected == 0 and @giveaway == 0 and @short == 0
+  claim @checkweigher.passed == 0 and @checkweigher.excess == 0
+  claim @checkweigher.underweight == 0 and @checkweigher.overweight == 0
+  claim @ring.packed == 0 and @ring.reworked == 0
+  claim @signaled == old @waiting.size and @ring.fed == (old @ring).held() + (old @ring).stuck()
+
+  // No jar loses its place, its wait or its number, and all that decides its portions stays.
+  claim @waiting == old @waiting and @last_jar == old @last_jar
+  claim @conveyor_ticks == old @conveyor_ticks and @stood_for == old @stood_for
+  claim @target == old @target and @is_checking == old @is_checking and @jar_wait == old @jar_wait
+  claim @checkweigher.trim == old @checkweigher.trim
+  claim @checkweigher.trim_label == old @checkweigher.trim_label
+  claim ring.has_same_kimchi(@ring, old @ring)
+
   @ring.start_shift()
   @checkweigher.start_shift()
   @signaled = @waiting.size
