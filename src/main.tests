@@ -973,6 +973,16 @@ test "clients that signal and reset at once get each jar counted in one shift" w
   })
 }
 
+test "of clients that reset at once, only one is given the shift's jar" with scenarios {
+  with_server(() => {
+    start_packing()
+    fill = send("a", "ready\n")
+    shifts = simulate(only: [], () => tasks.map_index(3, i => send("client-{i}", "reset\n")))
+    expect shifts.map(shift => count(shift, "filled")).sorted() == [0, 0, 1]
+    expect_counted_once(shifts, [fill])
+  })
+}
+
 test "resets before and during a shutdown lose no report, and no count" with scenarios {
   with_server(() => {
     line_up_jars(8)
