@@ -24,3 +24,24 @@ All of it was on the built server.
 - SIGTERM with a full line, with thousands of unread commands and with a client flooding the server, and SIGINT. Each jar had its report, and the exit took under four seconds.
 - Speeds from 1 to 1000, large changes of target on 24 hoppers, and jams with equal limits on 8, 14 and 24.
 - Three slips in a scratch copy, which each passed every proof, though tests caught them: a hopper forgets its drops when it's fed, `ready` signals twice in one change, and reworked portions are taken off `fed`. README.md now calls those parts only tested.
+
+## 2027-01-09, second review, at 42dccd3
+No new bug was found. The code is the same as in the first review, so its bug and its four questions still stand.
+
+### For the owner to decide
+Each of these was seen and could hurt a user, but breaks no written rule.
+1. **A client that has gone can still change the target and end the shift.** With the default options, `target 500 505 520` and five jars in line, a client sent `ready`, `reset` and `target 250 252 260` together, and disconnected. Another client then set `target 1000 1010 1040`, which was confirmed. When the first client's jar finished 3.5 seconds later, its other commands ran: the figures for six jars were lost, and the second client's next jar got 250 g. That happened even when the connection was aborted. Nor can a client count on such commands running: one that sent six `ready`, a `target` and a `reset`, and closed, got three jars and nothing else. Should commands that wait behind a jar be dropped once their connection is known to be broken?
+2. **A line that alternates labels never learns a trim.** With `--stickiness 30` and `check on`, 1,200 jars ran back to back on README.md's `500 530 575` and on `450 477 517.5`, which has the same proportions. In two runs of 600, 3.3% were rejected. Changing every ten jars gave 6.5%, and changing every jar gave 15%. There's one trim, as README.md says, but its "one jar in 25" doesn't mention short runs. Should each label keep a trim?
+3. **A watcher that closes its sending side gets no reports.** A client that sends `watch` and then half-closes, as `echo watch | nc -N` does, gets `watching next=…` and is disconnected with no error. One that does the same after `ready` gets its fill. Should such a watcher be kept, or should README.md say to keep both sides open?
+4. **Clients that give up and resend can fill the server.** A connection that's waiting for a jar keeps its place after its client has closed it. With 80 jars in line, each client reconnected and resent its `ready JAR` after every second without a reply. Where the process could have only 1,024 files, they were told `too_many_clients` 802 times in 24 seconds, though only about 80 were connected. With 20,000 files none was refused. Either way, each jar got one fill and its client got the report. Should those places be freed sooner?
+
+### What was tried
+All of it was on the built server. What README.md calls proved wasn't checked again.
+- Twelve pairs of servers with 600 jars each, on rings of 8 to 14, with random targets and switches of checking. One of each pair was reset before about half of its jars, and their reports and hoppers never differed. Each combination on offer at rest was compared with a search of every subset, `hoppers` agreed with `mass`, and every resting portion was within its limits of size and age.
+- 51 runs of 2,000 jars, with labels from 50 g to 9.8 kg and limits from equal to very wide. README.md's standard deviations, its rejects at `500 505 520` and its formula for wide limits held, or nearly, on rings of 14 and 24.
+- Alternating sizes, and the wait for zeroing on a slow line, where no hopper went into more than 16 jars between zeros.
+- 240,000 checked jars on one connection, with a watcher. It got as many reports, the jars averaged their aim, and memory stayed at 4.6 MB.
+- Half-closed connections, a command sent a byte at a time, a last line with no ending, the edge of the longest line, and a `fill` or `reset` reply that's followed by a bad or overlong line. No reply was lost.
+- A server that's full of silent, used, watching or closed connections, and SIGTERM with 100 jars and up to 9,000 watchers. Every watcher got all 100 reports, and the exit took 3.6 seconds at most.
+- The real pace of the line at six speeds, under floods of `hoppers`, `reset` and `check on`, and after the process was paused for 12 seconds. It kept time, except that `--speed 1000` reached about 920.
+- The edges of `--jar-wait` and `--seed`, starting on IPv6, and a second server on the same port.
