@@ -747,7 +747,7 @@ test "the trim outlasts other targets, switching off and unchecked jars" with sc
   })
 }
 
-test "a jar that old residue overfills is rejected, and the trim goes negative" with scenarios {
+test "a jar that old residue overfills is rejected, and the trim stays at 0.0" with scenarios {
   with_server(["--stickiness", "30", "--seed", "5"], () => {
     start_checking("5000 5050 5200")
     _ = send_at_rest("target 300 303 312")
@@ -755,7 +755,15 @@ test "a jar that old residue overfills is rejected, and the trim goes negative" 
       == "reject jar=1 label=300.0 reason=overweight measured=302.9 actual=315.1"
         + " hoppers=2,5,8,11 trim=0.0\n"
     expect send("a", "check\n")
-      == "check state=on trim=-1.5 passed=0 underweight=0 overweight=1 excess=0.0\n"
+      == "check state=on trim=0.0 passed=0 underweight=0 overweight=1 excess=0.0\n"
+
+    expect send_at_rest("ready")
+      == "reject jar=2 label=300.0 reason=underweight measured=303.1 actual=293.0"
+        + " hoppers=1,6,9,10,12 trim=0.0\n"
+    expect send_at_rest("ready")
+      == "fill jar=3 label=300.0 measured=304.3 giveaway=4.3 actual=300.3"
+        + " hoppers=7,9,11,12,14 trim=1.3\n"
+    expect field(send("a", "check\n"), "trim") == "1.6"
   })
 }
 

@@ -241,6 +241,36 @@ test "with room between the limits, sticky jars really average their aim, and fe
   expect weigher.rejected < 180 and weigher.short == 0 and weigher.missed == 0
 }
 
+fn Weigher.settle(edit self) {
+  _ = @tick()
+  while not @ring.hoppers.all(hopper => hopper.phase is :settled) { _ = @tick() }
+}
+
+// Signals a jar, and runs until it's finished.
+fn Weigher.run_jar(edit self) -> Report {
+  _ = @signal()
+  loop {
+    if @tick() is some(report) { return report }
+  }
+}
+
+test "after a change to smaller jars, checking leaves few of them underweight" {
+  var weigher = Weigher(Ring(14, Kimchi(1)), jar_wait: 2s), reports = List<Report>()
+  weigher.is_checking = true
+  large = Target { label: 5000, aim: 5050, upper: 5200 }
+  for target in [large, Target { label: 250, aim: 252.5, upper: 260 }] {
+    weigher.target = target
+    weigher.settle()
+    for _ in 0..200 {
+      reports.push(weigher.run_jar())
+      weigher.settle()
+    }
+  }
+
+  expect reports[200..].count(report => report.outcome is :rejected(_, :underweight)) <= 10
+  expect reports.all(report => report.trim is some(trim) and trim >= 0)
+}
+
 test "a new shift starts from the jars in line and the kimchi in the hoppers" {
   var weigher = sticky_weigher()
   for number in 0..50 {
