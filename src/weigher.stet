@@ -248,6 +248,12 @@ pub fn Weigher.tick(edit self) -> Report? {
   claim before Ring.fill_jar(_, used) { used == wanted }
   claim before Ring.break_jam(_, used) { used == wanted and Ring.fill_jar returned none }
 
+  // No jar is aimed lower than the aim that was set for it, whatever came before it.
+  spec as_set = (old @waiting).first()?.target else old @target
+  claim before Ring.tick(_, used) { as_set is some(set) and used.aim >= set.aim }
+  claim before Ring.fill_jar(_, used) { as_set is some(set) and used.aim >= set.aim }
+  claim before Ring.break_jam(_, used) { as_set is some(set) and used.aim >= set.aim }
+
   // No feeder aims for a portion that would only go to rework.
   claim before Hopper.start_feeding(_, goal) {
     wanted is some(used) and not ring.is_too_heavy(goal, ring.ideal_portion(used))
