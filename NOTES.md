@@ -16,6 +16,7 @@
 9. No checked jar is packed with less than its label or more than its upper limit really in it, and none within those limits is rejected.
 10. Each finished jar is counted as filled, missed or rejected in exactly one shift, however busy the line is. A shift's `signaled` is those jars and the ones that are waiting.
 11. A reset never changes which portions a jar gets.
+12. A checked jar is never aimed lower than the aim that was set for it.
 
 ## Other rules
 - The limits bind the measured total. What an unchecked jar really gets may be under its label or over its upper limit, also after a change of target, and is reported.
@@ -29,7 +30,7 @@
 - A connection's next command isn't read until its jar is finished, so it has one jar in line at most.
 - Portions are made for the first waiting jar's target, or for the current target if no jar waits.
 - The checkweigher reads a jar exactly, and takes no time. After a reject, the next jar comes and the portions that stayed behind age, as after a fill.
-- After each checked jar that got kimchi, passed or rejected, the trim changes by an eighth of (measured − actual − trim). That step is rounded to the nearest 0.1 g, with halves away from zero. Misses and unchecked jars leave the trim alone.
+- After each checked jar that got kimchi, passed or rejected, the trim changes by an eighth of (measured − actual − trim). That step is rounded to the nearest 0.1 g, with halves away from zero. If it would take the trim below 0.0, the trim becomes 0.0, and the next step starts there. Misses and unchecked jars leave the trim alone.
 - There's one trim, which belongs to the label of the last checked jar that got kimchi. For any other label it's 0.0, and the next step starts from there.
 - A checked jar's working aim uses the latest trim, even if the jar joined the line earlier. It takes the aim's place in choosing a combination, sizing portions and clearing a jam, and so in the rules below. If no jar waits, portions are made for the working aim while checking is on.
 - The ideal portion is a quarter of the aim. Feeders aim for 70% to 130% of that, and each corrects an eighth of its error after every portion.

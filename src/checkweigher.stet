@@ -6,7 +6,9 @@ import ./target { Target, Grams, add_to_total }
 // Each jar corrects only this fraction of the trim's error, or the aim would chase every lump.
 const smoothing = 8
 
-type Trim = Grams where -max_fill <= it <= max_fill
+// Old residue can overfill a few jars by a lot. A trim that followed them below zero would make the
+// next ones light.
+type Trim = Grams where 0 <= it <= max_fill
 
 pub type RejectReason = underweight | overweight
 
@@ -39,7 +41,7 @@ pub fn Checkweigher.trim_for(self, target: Target) -> Grams {
 
 // Returns `target` with its working aim in place of its aim.
 pub fn Checkweigher.correct_aim(self, target: Target) -> Target {
-  Target { ..target, aim: (target.aim + @trim_for(target)).clamp(target.label, target.upper) }
+  Target { ..target, aim: min(target.aim + @trim_for(target), target.upper) }
 }
 
 // The counts that `check` shows have taken in this one jar.
@@ -58,7 +60,7 @@ pub spec fn has_counted(
 }
 
 // The trim now belongs to this jar's label, and has moved by an eighth of its error. That's rounded
-// to the nearest 0.1 g, with halves away from zero.
+// to the nearest 0.1 g, with halves away from zero. It stops at 0.0.
 pub spec fn has_learned(
   before: Checkweigher,
   after: Checkweigher,
@@ -67,7 +69,7 @@ pub spec fn has_learned(
 ) -> Bool {
   error = fill.measured.units - fill.actual.units - trim_of(before, target)
   step = if error >= 0 { (error + 4) / 8 } else { -((4 - error) / 8) }
-  after.trim_label == target.label and after.trim.units == trim_of(before, target) + step
+  after.trim_label == target.label and after.trim.units == max(trim_of(before, target) + step, 0)
 }
 
 // Counts a jar and learns from it. Returns why it has to be rejected, or none if it passes.
@@ -86,7 +88,7 @@ pub fn Checkweigher.weigh(edit self, fill: Fill, target: Target) -> RejectReason
   claim min(before, overstated) <= @trim.units <= max(before, overstated)
 
   trim = @trim_for(target)
-  @trim = trim + (fill.measured - fill.actual - trim).div(smoothing, :half_up)
+  @trim = max(trim + (fill.measured - fill.actual - trim).div(smoothing, :half_up), 0)
   @trim_label = target.label
 
   if fill.actual < target.label {

@@ -16,11 +16,19 @@ test "a jar passes from its label to its upper limit, both included" {
 test "the trim's step is rounded to the nearest 0.1 g, with halves away from zero" {
   cases: List<(Grams, Grams)> = [(0, 0), (0.3, 0), (0.4, 0.1), (1.1, 0.1), (1.2, 0.2), (2, 0.3)]
   sign = each(1, -1)
-  for (overstated, step) in cases {
-    var scale = Checkweigher()
-    _ = scale.weigh(fill_of(505, 505 - overstated * sign), jar)
-    expect scale.trim_for(jar) == step * sign
+  for (error, step) in cases {
+    var scale = Checkweigher { trim: 1, trim_label: jar.label }
+    _ = scale.weigh(fill_of(505, 504 - error * sign), jar)
+    expect scale.trim_for(jar) == 1 + step * sign
   }
+}
+
+test "the trim stops at 0.0, and the next step starts there" {
+  var scale = Checkweigher { trim: 2, trim_label: jar.label }
+  _ = scale.weigh(fill_of(505, 600), jar)
+  expect scale.trim_for(jar) == 0
+  _ = scale.weigh(fill_of(505, 497), jar)
+  expect scale.trim_for(jar) == 1
 }
 
 test "it's the step that's rounded, and not the new trim" {
@@ -36,14 +44,16 @@ test "the one trim belongs to the label of the last jar" {
   expect scale.trim_for(Target { label: 500, aim: 510, upper: 530 }) == 2
   expect scale.trim_for(small) == 0 and scale.correct_aim(small) == small
 
-  _ = scale.weigh(fill_of(303, 311), small)
-  expect scale.trim_for(small) == -1 and scale.trim_for(jar) == 0
+  // A jar takes the trim over for its label even if it leaves it at 0.0.
+  (actual, trim) = each((Grams(295), Grams(1)), (Grams(311), Grams(0)))
+  _ = scale.weigh(fill_of(303, actual), small)
+  expect scale.trim_for(small) == trim and scale.trim_for(jar) == 0
   _ = scale.weigh(fill_of(505, 501), jar)
   expect scale.trim_for(jar) == 0.5
 }
 
-test "the working aim is held between the limits" {
-  cases: List<(Grams, Grams)> = [(-900, 500), (-4.9, 500.1), (14.9, 519.9), (15.1, 520)]
+test "the working aim is from the aim to the upper limit" {
+  cases: List<(Grams, Grams)> = [(0, 505), (0.1, 505.1), (14.9, 519.9), (15.1, 520)]
   for (trim, aim) in cases {
     expect Checkweigher { trim, trim_label: jar.label }.correct_aim(jar) == Target { ..jar, aim }
   }

@@ -363,14 +363,14 @@ fn Weigher.finish_jar(edit self, take at_chute: Outcome) -> Report {
 
 spec fn has_same_limits(a: Target, b: Target) -> Bool { a.label == b.label and a.upper == b.upper }
 
-// A checked jar's aim has the latest trim for its label added, and is held between its limits.
+// A checked jar's aim has the latest trim for its label added, up to its upper limit.
 spec fn target_to_run(machine: Weigher) -> Target? {
   first = machine.waiting.first()
   target = try (first?.target else machine.target)
   if not (first?.is_checked else machine.is_checking) { return target }
 
   aim = target.aim.units + checkweigher.trim_of(machine.checkweigher, target)
-  Target { ..target, aim: Grams.units(max(target.label.units, min(aim, target.upper.units))) }
+  Target { ..target, aim: Grams.units(min(aim, target.upper.units)) }
 }
 
 // What the settled hoppers' scales add up to, in tenths of a gram.

@@ -406,7 +406,8 @@ fn HandPlant.tick(edit self, next: Jar) -> Report? {
   _ = @line.remove(0)
   if is_checked and unchecked.outcome is :filled(fill) {
     error = fill.measured.units - fill.actual.units - trim
-    @trims = Map.of_pairs([(target.label.units, trim + error.sign() * ((error.abs() + 4) / 8))])
+    stepped = trim + error.sign() * ((error.abs() + 4) / 8)
+    @trims = Map.of_pairs([(target.label.units, if stepped < 0 { 0 } else { stepped })])
     report.trim = Grams.units(trim)
     if fill.actual < target.label { report.outcome = :rejected(fill, :underweight) }
     if fill.actual > target.upper { report.outcome = :rejected(fill, :overweight) }
