@@ -1006,3 +1006,14 @@ test "resets before and during a shutdown lose no report, and no count" with sce
     expect_counted_once(shifts, reports)
   })
 }
+
+test "stats gives the shift, and the next jar's number even after a reset" with scenarios {
+  with_server(() => {
+    expect send("a", "stats\n").ends_with(" rejected=0 shift=1 next=1\n")
+    start_packing()
+    for _ in 0..2 { _ = send_at_rest("ready") }
+    expect send_at_rest("reset").lines()[0].ends_with(" rejected=0 shift=1 next=3")
+    expect send("a", "stats\n").ends_with(" rejected=0 shift=2 next=3\n")
+    expect send_at_rest("ready 3").contains(" measured=505.2 giveaway=5.2 actual=504.0 ")
+  })
+}
