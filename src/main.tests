@@ -1017,3 +1017,33 @@ test "stats gives the shift, and the next jar's number even after a reset" with 
     expect send_at_rest("ready 3").contains(" measured=505.2 giveaway=5.2 actual=504.0 ")
   })
 }
+
+type Event = jar | refused_jar | repeat | handover | pause(ticks: u8)
+
+test "whatever has happened, the `next` in stats is a new jar's number" (events: [Event; 10])
+    with scenarios {
+  with_server(() => {
+    start_packing()
+    var jars = 0, shift = 1
+    for i, event in events {
+      match event {
+        :jar => {
+          next = count(send("plant", "stats\n"), "next")
+          _ = write_bytes("client-{i}", "ready {next}\n", 1ms)
+          jars += 1
+        }
+        :refused_jar => expect send("plant", "ready {jars + 2}\n") == "error out_of_order\n"
+        :repeat => if jars > 0 { _ = write_bytes("client-{i}", "ready 1\n", 1ms) }
+        :handover => {
+          expect send("plant", "reset\n").lines()[0].ends_with(" shift={shift} next={jars + 1}")
+          shift += 1
+        }
+        :pause(ticks) => wait(weigher.tick_time * (ticks % 32))
+      }
+
+      expect send("plant", "stats\n").ends_with(" shift={shift} next={jars + 1}\n")
+    }
+
+    expect count(send_for_lines("plant", "ready\n", 1), "jar") == jars + 1
+  })
+}
