@@ -1,8 +1,7 @@
 # Notes
 
 ## Open questions about the spec
-1. Should `fed` and `signaled` start a shift at zero? The kimchi in the hoppers and the jars in line outlast a `reset`, so from zero a shift would pack kimchi that it was never fed, and fill jars that it was never signaled (rules 4 and 10). For now they start at what's carried over. So adding up several shifts' `fed` or `signaled` counts that twice. Starting at zero would need a new field in `mass` and in `stats`, for what's carried over.
-2. Does plant software take its next jar number from `signaled` + 1, as README.md used to advise? After a `reset` that can be an old jar's number, which gets the old report and no kimchi, since the numbers have to carry on (rule 3). README.md now gives other ways. A field in `stats` would be simpler, but the ticket doesn't ask for one.
+None.
 
 ## Rules that must always hold
 1. No jar gets a combination that measures less than its label weight or more than its upper limit, whatever the trim.

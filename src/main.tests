@@ -130,7 +130,7 @@ test "a client's own books agree with stats, mass and hoppers" with scenarios {
     giveaway = fills.sum(fill => grams(fill, "measured") - 500)
     expect send("a", "stats\n")
       == "stats signaled=30 filled=30 missed=0 waiting=0 giveaway={giveaway} short={short}"
-        + " rejected=0\n"
+        + " rejected=0 shift=1 next=31\n"
 
     // A scale at rest shows all that's in its hopper, less its tare.
     reply = send("a", "hoppers\n")
@@ -587,7 +587,7 @@ test "each jar gets one true report, which all are told, whenever the server sto
     expect stats.starts_with(
       "stats signaled={jars.size} filled={fills.size} missed={missed} waiting=0 "
     )
-    expect stats.ends_with(" rejected={rejected}")
+    expect stats.ends_with(" rejected={rejected} shift=1 next={jars.size + 1}")
     packed = fills.sum(fill => grams(fill, "actual"))
     expect grams(mass, "packed") == packed
     expect grams(mass, "fed")
@@ -723,7 +723,8 @@ test "short jars are rejected, the aim is corrected, and the books show it" with
 
     expect send("a", "check\n") == "check state=on trim=4.3 {sticky_counts}"
     expect send("a", "stats\n")
-      == "stats signaled=4 filled=2 missed=0 waiting=0 giveaway=15.0 short=0 rejected=2\n"
+      == "stats signaled=4 filled=2 missed=0 waiting=0 giveaway=15.0 short=0 rejected=2"
+        + " shift=1 next=5\n"
     expect send_at_rest("mass")
       == "mass fed=4253.5 packed=1001.5 reworked=1251.3 held=1965.4 stuck=35.3\n"
     expect send("a", "target\n") == "target label=500.0 aim=505.0 upper=520.0\n"
@@ -834,14 +835,19 @@ test "a reject during a shutdown goes to its client, a repeat and a watcher" wit
   })
 }
 
-const zero_stats = "stats signaled=0 filled=0 missed=0 waiting=0 giveaway=0.0 short=0 rejected=0\n"
+fn zero_stats(shift: Int, next: Int) -> Text {
+  "stats signaled=0 filled=0 missed=0 waiting=0 giveaway=0.0 short=0 rejected=0"
+    + " shift={shift} next={next}\n"
+}
 
 test "a reset needs no target, and can be sent again" with scenarios {
   with_server(() => {
-    zeros = zero_stats
-      + "check state=off trim=0.0 passed=0 underweight=0 overweight=0 excess=0.0\n"
+    zeros = "check state=off trim=0.0 passed=0 underweight=0 overweight=0 excess=0.0\n"
       + "mass fed=0.0 packed=0.0 reworked=0.0 held=0.0 stuck=0.0\n"
-    expect send("a", "reset\n") == zeros and send("a", "reset\n") == zeros
+    for shift in 1..=2 {
+      expect send("a", "reset\n") == zero_stats(shift, next: 1) + zeros
+    }
+
     expect send("a", "target\n") == "error no_target\n"
   })
 }
@@ -851,11 +857,12 @@ test "a reset gives the closing figures, and the machine carries on" with scenar
     start_checking("500 505 520")
     for report in sticky_reports { expect send_at_rest("ready") == report }
     expect send_at_rest("reset")
-      == "stats signaled=4 filled=2 missed=0 waiting=0 giveaway=15.0 short=0 rejected=2\n"
+      == "stats signaled=4 filled=2 missed=0 waiting=0 giveaway=15.0 short=0 rejected=2"
+        + " shift=1 next=5\n"
         + "check state=on trim=4.3 passed=2 underweight=2 overweight=0 excess=1.5\n"
         + "mass fed=4253.5 packed=1001.5 reworked=1251.3 held=1965.4 stuck=35.3\n"
 
-    expect send("b", "stats\n") == zero_stats
+    expect send("b", "stats\n") == zero_stats(shift: 2, next: 5)
     expect send("b", "check\n")
       == "check state=on trim=4.3 passed=0 underweight=0 overweight=0 excess=0.0\n"
     expect send("b", "mass\n") == "mass fed=2000.7 packed=0.0 reworked=0.0 held=1965.4 stuck=35.3\n"
@@ -865,7 +872,8 @@ test "a reset gives the closing figures, and the machine carries on" with scenar
       == "reject jar=5 label=500.0 reason=underweight measured=509.2 actual=491.3"
         + " hoppers=4,6,7,12 trim=4.3\n"
     expect send("a", "stats\n")
-      == "stats signaled=1 filled=0 missed=0 waiting=0 giveaway=0.0 short=0 rejected=1\n"
+      == "stats signaled=1 filled=0 missed=0 waiting=0 giveaway=0.0 short=0 rejected=1"
+        + " shift=2 next=6\n"
     expect send("a", "check\n")
       == "check state=on trim=6.0 passed=0 underweight=1 overweight=0 excess=0.0\n"
   })
@@ -875,12 +883,14 @@ test "a reset starts the giveaway and the short jars afresh" with scenarios {
   with_server(["--stickiness", "30"], () => {
     start_packing()
     for _ in 0..2 { _ = send_at_rest("ready") }
-    expect send_at_rest("reset")
-      .starts_with("stats signaled=2 filled=2 missed=0 waiting=0 giveaway=9.8 short=2 rejected=0\n")
+    expect send_at_rest("reset").lines()[0]
+      == "stats signaled=2 filled=2 missed=0 waiting=0 giveaway=9.8 short=2 rejected=0"
+        + " shift=1 next=3"
     expect send_at_rest("ready")
       == "fill jar=3 label=500.0 measured=504.7 giveaway=4.7 actual=493.3 hoppers=3,4,7,14\n"
     expect send("a", "stats\n")
-      == "stats signaled=1 filled=1 missed=0 waiting=0 giveaway=4.7 short=1 rejected=0\n"
+      == "stats signaled=1 filled=1 missed=0 waiting=0 giveaway=4.7 short=1 rejected=0"
+        + " shift=2 next=4\n"
   })
 }
 
@@ -892,7 +902,8 @@ test "a reset starts the misses afresh" with scenarios {
     _ = send_at_rest("target 500 505 520")
     _ = send_at_rest("ready")
     expect send("a", "stats\n")
-      == "stats signaled=1 filled=1 missed=0 waiting=0 giveaway=5.7 short=0 rejected=0\n"
+      == "stats signaled=1 filled=1 missed=0 waiting=0 giveaway=5.7 short=0 rejected=0"
+        + " shift=2 next=3\n"
   })
 }
 
@@ -914,7 +925,8 @@ test "a jar from an earlier shift keeps its number, and gets no second fill" wit
     expect send("screen", "watch\n") == "watching next=2\n"
     expect send("a", "ready 1\n") == fill and send("a", "ready 3\n") == "error out_of_order\n"
     wait(5s)
-    expect send("a", "stats\n") == zero_stats and grams(send("a", "mass\n"), "packed") == 0
+    expect send("a", "stats\n") == zero_stats(shift: 2, next: 2)
+    expect grams(send("a", "mass\n"), "packed") == 0
     expect send("a", "ready 2\n").starts_with("fill jar=2 ")
   })
 }

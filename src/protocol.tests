@@ -47,10 +47,10 @@ fn busy_weigher() -> Weigher {
 test "stats puts each count under its own name" {
   machine = busy_weigher()
   rejected = 95 - machine.filled - machine.missed
-  expect Set.of([100, 5, machine.filled, machine.missed, machine.short, rejected]).size == 6
+  expect Set.of([100, 5, machine.filled, machine.missed, machine.short, rejected, 1]).size == 7
   expect stats_line(machine)
     == "stats signaled=100 filled={machine.filled} missed={machine.missed} waiting=5"
-      + " giveaway={machine.giveaway} short={machine.short} rejected={rejected}\n"
+      + " giveaway={machine.giveaway} short={machine.short} rejected={rejected} shift=1 next=101\n"
 }
 
 test "mass puts each weight under its own name" {

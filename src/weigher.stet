@@ -43,6 +43,7 @@ pub type Weigher {
   conveyor_ticks: Size = 0,  // until the next jar can be under the chute
   stood_for: Duration = 0s,  // how long the first jar has been there
   pub readonly last_jar: Size = 0,  // the number of the latest jar to join the line
+  pub readonly shift: Size = 1,  // the number of the open shift
 
   // These count for the current shift.
   pub readonly signaled: Size = 0,  // includes the jars that were waiting when it began
@@ -133,7 +134,7 @@ pub fn Weigher.tick(edit self) -> Report? {
   claim never panics except [total_is_too_large, "deep recursion"]
   claim terminates
   claim @signaled == old @signaled and @target == old @target and @jar_wait == old @jar_wait
-  claim @is_checking == old @is_checking and @last_jar == old @last_jar
+  claim @is_checking == old @is_checking and @last_jar == old @last_jar and @shift == old @shift
 
   // A report is for the first jar in line, which then leaves it for good.
   claim match result {
@@ -293,6 +294,7 @@ pub fn Weigher.give_up_line(edit self) -> List<Report> {
   claim identical(@ring, old @ring) and @missed == old @missed + result.size
   claim @signaled == old @signaled and @giveaway == old @giveaway and @short == old @short
   claim identical(@checkweigher, old @checkweigher) and @last_jar == old @last_jar
+  claim @shift == old @shift
 
   var reports = List<Report>()
   while @waiting.first() is some(jar) {
@@ -306,6 +308,8 @@ pub fn Weigher.give_up_line(edit self) -> List<Report> {
 // Starts the counts afresh, while the machine carries on. The jars in line are carried over as
 // signaled, since this shift will finish them.
 pub fn Weigher.start_shift(edit self) {
+  claim @shift == old @shift + 1
+
   // Nothing that the last shift counted is counted again, and nothing that it left is lost.
   claim @filled == 0 and @missed == 0 and @rejected == 0 and @giveaway == 0 and @short == 0
   claim @checkweigher.passed == 0 and @checkweigher.excess == 0
@@ -321,6 +325,7 @@ pub fn Weigher.start_shift(edit self) {
   claim @checkweigher.trim_label == old @checkweigher.trim_label
   claim ring.has_same_kimchi(@ring, old @ring)
 
+  @shift += 1
   @ring.start_shift()
   @checkweigher.start_shift()
   @signaled = @waiting.size
