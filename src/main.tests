@@ -1059,3 +1059,49 @@ test "whatever has happened, the `next` in stats is a new jar's number" (events:
     expect count(send_for_lines("plant", "ready\n", 1), "jar") == jars + 1
   })
 }
+
+test "a client that lost a shift's figures can ask for them again" with scenarios {
+  with_server(() => {
+    start_packing()
+    for _ in 0..2 { _ = send_at_rest("ready") }
+    closing = "stats signaled=2 filled=2 missed=0 waiting=0 giveaway=10.3 short=0 rejected=0"
+      + " shift=1 next=3\n"
+      + "check state=off trim=0.0 passed=0 underweight=0 overweight=0 excess=0.0\n"
+      + "mass fed=3257.7 packed=1007.9 reworked=274.0 held=1973.6 stuck=2.2\n"
+    expect send_at_rest("reset 1") == closing
+    expect send_at_rest("ready 3").contains(" measured=505.2 giveaway=5.2 actual=504.0 ")
+
+    expect send("b", "reset 1\n") == closing and send("b", "reset 3\n") == "error out_of_order\n"
+    expect send("b", "stats\n")
+      == "stats signaled=1 filled=1 missed=0 waiting=0 giveaway=5.2 short=0 rejected=0"
+        + " shift=2 next=4\n"
+  })
+}
+
+test "the figures of the last 100 shifts are kept" with scenarios {
+  with_server(() => {
+    _ = send_for_lines("a", "reset\n".repeat(101), 303)
+    expect send("a", "reset 1\n") == "error forgotten\n"
+    second = send("a", "reset 2\n")
+    expect second.lines().size == 3 and second.starts_with(zero_stats(shift: 2, next: 1))
+    expect send("a", "stats\n") == zero_stats(shift: 102, next: 1)
+
+    reply = write_bytes("a", "reset 0\n", 1s)
+    expect reply.bytes() == "error bad_command\n" and reply.is_closed()
+  })
+}
+
+test "clients that end the same shift at once all get its figures" with scenarios {
+  clients = each(3, 20)  // With fewer, more of their orders are tried.
+  with_server(["--hoppers", "8", "--jar-wait", "60s"], () => {
+    _ = send("plant", "target 10000 10000 10000\n")
+    for i in 0..3 { send_ahead("jar-{i}", "ready\n") }
+    replies =
+      simulate(only: [], () => tasks.map_index(clients, i => send("client-{i}", "reset 1\n")))
+    expect replies[0].lines().size == 3 and replies.all(reply => reply == replies[0])
+
+    jars = "stats signaled=3 filled=0 missed=0 waiting=3 giveaway=0.0 short=0 rejected=0"
+    expect replies[0].starts_with("{jars} shift=1 next=4\n")
+    expect send("plant", "stats\n") == "{jars} shift=2 next=4\n"
+  })
+}
