@@ -1105,3 +1105,46 @@ test "clients that end the same shift at once all get its figures" with scenario
     expect send("plant", "stats\n") == "{jars} shift=2 next=4\n"
   })
 }
+
+type Handover = jar | plain(times: u8) | numbered(shifts_ago: u8) | ahead(u8) | lost_reply
+
+// The plant keeps the figures of every shift that has ended.
+test "each shift ends once, and its figures never change" (steps: [Handover; 10]) with scenarios {
+  with_server(() => {
+    start_packing()
+    var ended = List<Text>()
+    for step in steps {
+      open = ended.size + 1
+      match step {
+        :jar => _ = send("a", "ready\n")
+        :plain(times) => {
+          shifts = Int(times) % 120 + 1
+          reply = send_for_lines("a", "reset\n".repeat(shifts), 3 * shifts)
+          for lines in reply.lines().chunks(3) { ended.push(lines.join("\n") + "\n") }
+        }
+        :numbered(shifts_ago) => {
+          number = open - shifts_ago % open
+          reply = send("a", "reset {number}\n")
+          if number == open { ended.push(reply) }
+          expect reply == if open - number > 100 { "error forgotten\n" } else { ended[number - 1] }
+        }
+        :ahead(by_more) =>
+          expect send("a", "reset {open + 1 + by_more}\n") == "error out_of_order\n"
+        :lost_reply => {
+          books = send("a", "stats\ncheck\n")
+          _ = write_bytes("unlucky", "reset {open}\n", 0s)
+          close("unlucky")
+          ended.push(send("a", "reset {open}\n"))
+          expect ended[open - 1].starts_with(books)
+        }
+      }
+
+      expect count(send("a", "stats\n"), "shift") == ended.size + 1
+    }
+
+    for i, figures in ended { expect count(figures, "shift") == i + 1 }
+    for number in max(ended.size - 99, 1)..=ended.size by 9 {
+      expect send("b", "reset {number}\n") == ended[number - 1]
+    }
+  })
+}
