@@ -16,12 +16,13 @@ None.
 10. Each finished jar is counted as filled, missed or rejected in exactly one shift, however busy the line is. A shift's `signaled` is those jars and the ones that are waiting.
 11. A reset never changes which portions a jar gets.
 12. A checked jar is never aimed lower than the aim that was set for it.
+13. However often `reset N` is sent, by however many clients, shift N ends only once, and its closing figures never change.
 
 ## Other rules
 - The limits bind the measured total. What an unchecked jar really gets may be under its label or over its upper limit, also after a change of target, and is reported.
 - A jar takes the best combination on offer as soon as one fits. A plant that wants closer fills narrows its limits.
 - Each jar that a portion has waited for is worth 0.1 g of distance from the aim, and never overrides the limits.
-- There's one line, so all clients share one series of jar numbers. Nothing is saved, and a restart begins a new series. The numbers and the saved reports carry on through a `reset`.
+- There's one line, so all clients share one series of jar numbers. Nothing is saved, and a restart begins a new series, and shift 1. The numbers and the saved reports carry on through a `reset`.
 - A jar is counted in the shift in which it's finished. A shift's `signaled` starts at the jars that are waiting, and its `fed` at what's held and stuck. Its other counts start at zero.
 - Anyone who can reach the port may run the machine.
 - The machine moves in ticks of 50 ms, and stands still until it has a target. It finishes at most 80 jars a minute, and a jar's wait starts when it reaches the chute.

@@ -7,9 +7,12 @@ import tasks
 import server/listener
 import ./kimchi { Kimchi, Stickiness, usual_stickiness }
 import ./ring { HopperCount, Ring }
-import ./state { Shared, Speed }
+import ./state { Shared, Speed, State }
 import ./talk
 import ./weigher { Weigher }
+
+// No shift ends without its closing lines being kept.
+claim never uses Weigher.start_shift except [State.end_shift]
 
 data Options is cli.Cli {
   listen: net.Address,  // where clients connect

@@ -1,7 +1,7 @@
 // The lines that clients send and receive. README.md describes them.
 import ./ring { Fill, Ring }
 import ./target { Grams, Target }
-import ./weigher { JarNumber, Report, Weigher }
+import ./weigher { JarNumber, Report, ShiftNumber, Weigher }
 
 pub type Command =
   | show_target
@@ -13,7 +13,7 @@ pub type Command =
   | hoppers
   | mass
   | stats
-  | reset
+  | reset(ShiftNumber?)
 
 pub fn parse_command(line: [u8]) -> Command? {
   match (try line.utf8()).words().list() {
@@ -29,7 +29,8 @@ pub fn parse_command(line: [u8]) -> Command? {
     ["hoppers"] => :hoppers
     ["mass"] => :mass
     ["stats"] => :stats
-    ["reset"] => :reset
+    ["reset"] => :reset(none)
+    ["reset", shift] => :reset(try ShiftNumber.of(try shift.to_int()))
     else => none
   }
 }
@@ -101,6 +102,9 @@ expect parse_command("check ON") is none
 expect parse_command("ready 7") == :ready(7)
 expect parse_command("ready 0") is none
 expect parse_command("ready seven") is none
+expect parse_command("reset 7") == :reset(7)
+expect parse_command("reset 0") is none
+expect parse_command("reset 1 2") is none
 expect parse_command("reset now") is none
 expect parse_command("") is none
 expect parse_command([0xff]) is none

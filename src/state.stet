@@ -2,9 +2,11 @@
 // state stays as it was and the other connections carry on.
 import shared_state { Queue, SharedState, Tx, Visitor }
 import tasks
-import ./weigher { Report, Weigher, tick_time }
+import ./protocol
+import ./weigher { Report, ShiftNumber, Weigher, tick_time }
 
 pub const usual_max_reports = 10_000
+const max_closings = 100
 
 // This is woken for every jar, and so is a key that's derived from that jar's number.
 pub const jar_finished = tasks.Notify.new()
@@ -18,7 +20,13 @@ pub type State {
   pub weigher: Weigher,
   reports: Queue<Report> = Queue(),  // for the latest jars, in order
   max_reports: Size = usual_max_reports,
+
+  // The closing lines of the latest shifts to end, in order. Being frozen, they aren't copied into
+  // each draft.
+  closings: Frozen<List<Frozen<Text>>> = Frozen.of([]),
 }
+
+pub type ResetRefusal = forgotten | out_of_order
 
 fn State.visit_tables(edit self, edit visitor: Visitor) { @reports.visit(edit visitor) }
 
@@ -28,6 +36,66 @@ pub fn new(take weigher: Weigher, max_reports: Size) -> SharedState<State> {
 
 // Returns none if the jar isn't finished, or if it was finished too long ago.
 pub fn State.report(self, jar: Size) -> Report? { @reports.get(jar - (try @reports.first()).jar) }
+
+// Returns none if the shift hasn't ended, or if it ended too long ago.
+fn State.closing(self, shift: ShiftNumber) -> Text? {
+  if shift >= @weigher.shift { return none }
+  (try @closings.get(@closings.size - (@weigher.shift - shift))).value
+}
+
+// Ends the open shift, and returns its closing lines. If the client gives the `number` of a shift
+// that has already ended, that's a repeat, and it changes nothing.
+pub fn State.end_shift(edit self, number: ShiftNumber?) -> Text fails ResetRefusal {
+  spec open = old @weigher.shift
+  claim if number is none or number == open {
+    succeeds and @weigher.shift == open + 1
+  } else {
+    identical(self, old self)
+  }
+
+  // The reply describes the machine exactly as it was when its shift ended.
+  claim if number is none or number == open {
+    succeeds and last protocol.closing_lines returned shown and result == shown
+  }
+
+  claim after protocol.closing_lines returned _ { Weigher.start_shift called }
+  claim before Weigher.start_shift(ended) {
+    last protocol.closing_lines(described) returned _ and identical(described, ended)
+  }
+
+  // A number is refused only for a reason that's true.
+  claim if number is some(shift) and shift != open {
+    if shift > open {
+      fails :out_of_order
+    } else if (old self).closing(shift) is none {
+      fails :forgotten
+    } else {
+      succeeds
+    }
+  }
+
+  // A shift's lines are kept as they were first given, for as long as it's one of the last 100.
+  claim if succeeds { @closing(number else open) == result }
+  claim every shift: ShiftNumber {
+    if (old self).closing(shift) is some(lines) and shift >= @weigher.shift - 100 {
+      @closing(shift) == lines
+    }
+  }
+
+  if number is some(shift) {
+    if shift < @weigher.shift { return @closing(shift) else fail ResetRefusal.forgotten }
+    if shift > @weigher.shift { fail ResetRefusal.out_of_order }
+  }
+
+  closing = protocol.closing_lines(@weigher)
+  @weigher.start_shift()
+  @closings.edit_value(closings => {
+    closings.push(Frozen.of(closing))
+    if closings.size > max_closings { _ = closings.remove(0) }
+  })
+
+  closing
+}
 
 fn State.tick(edit self, edit tx: Tx) {
   if @weigher.tick() is some(report) { @publish(edit tx, report) }

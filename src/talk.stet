@@ -6,7 +6,7 @@ import server/listener
 import ./protocol
 import ./state { Shared, State, jar_finished }
 import ./target { Grams, Target }
-import ./weigher { JarNumber, Weigher, max_waiting_jars }
+import ./weigher { JarNumber, ShiftNumber, Weigher, max_waiting_jars }
 
 const max_line_size = 256
 
@@ -36,7 +36,7 @@ pub fn handle_connection(edit connection: listener.Connection) {
       :hoppers => shared_state.read(Shared, state => protocol.hopper_lines(state.weigher.ring))
       :mass => shared_state.read(Shared, state => protocol.mass_line(state.weigher.ring))
       :stats => shared_state.read(Shared, state => protocol.stats_line(state.weigher))
-      :reset => hand_over()
+      :reset(number) => hand_over(number)
     }
 
     connection.send(reply)
@@ -70,21 +70,14 @@ fn set_check(is_on: Bool) -> Text {
 }
 
 // This is one change, so that no jar can finish between the closing figures and the new shift.
-fn hand_over() -> Text {
+fn hand_over(number: ShiftNumber?) -> Text {
   claim shared_state.change.calls.size == 1 and shared_state.read never called
+  claim before State.end_shift(_, passed) { passed == number }
+  claim if last State.end_shift returned lines { result == lines }
 
-  // The reply describes the machine exactly as it was when its shift ended.
-  claim last protocol.closing_lines returned shown and result == shown
-  claim after protocol.closing_lines returned _ { Weigher.start_shift called }
-  claim before Weigher.start_shift(ended) {
-    last protocol.closing_lines(described) returned _ and identical(described, ended)
+  shared_state.change(Shared, (state, _) => state.end_shift(number)) catch refusal {
+    "error {refusal.name}\n"
   }
-
-  shared_state.change(Shared, (state, _) => {
-    closing = protocol.closing_lines(state.weigher)
-    state.weigher.start_shift()
-    closing
-  })
 }
 
 fn last_finished_jar() -> Size { shared_state.read(Shared, state => state.weigher.finished()) }

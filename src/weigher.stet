@@ -20,6 +20,8 @@ pub type Outcome = filled(Fill) | rejected(Fill, RejectReason) | missed(Miss)
 // Jars are numbered in the order of their signals.
 pub type JarNumber = Int where it >= 1
 
+pub type ShiftNumber = Int where it >= 1
+
 // A jar keeps the settings that it was signaled with.
 pub data Jar { target: Target, is_checked: Bool }
 
@@ -55,7 +57,7 @@ pub type Weigher {
 }
   // Each signal is filled, missed, rejected or waiting, and only one of those.
   claim @signaled == @filled + @missed + @rejected + @waiting.size
-  claim @signaled <= @last_jar
+  claim @signaled <= @last_jar and @shift >= 1
   claim @short <= @filled and @checkweigher.passed <= @filled
   claim @rejected == @checkweigher.underweight + @checkweigher.overweight
 

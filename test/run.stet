@@ -123,8 +123,8 @@ fn run_checked_shift(port: net.Port) {
 }
 
 // Returns the closing figures as one line, once it has checked that they add up.
-fn hand_over(edit clerk: Connection) -> Text {
-  stats = ask(edit clerk, "reset")
+fn hand_over(edit clerk: Connection, command: Str = "reset") -> Text {
+  stats = ask(edit clerk, command)
   check = read_reply(edit clerk)
   shift = "{stats} {check} {read_reply(edit clerk)}"
   jars = ["filled", "missed", "rejected", "waiting"].sum(name => count(shift, name))
@@ -172,6 +172,12 @@ fn run_short_shifts(port: net.Port) {
   fills = reports.filter(report => report.starts_with("fill "))
   if shifts.sum(shift => grams(shift, "packed")) != fills.sum(fill => grams(fill, "actual")) {
     panic("the shifts didn't pack what was reported")
+  }
+
+  for shift in shifts.last_items(100) {
+    if hand_over(edit clerk, "reset {field(shift, "shift")}") != shift {
+      panic("a shift's figures changed: {shift}")
+    }
   }
 }
 
