@@ -1,5 +1,6 @@
 // These tests run the real main on a simulated network and clock, so a wait takes no time and a
 // race can be repeated.
+import net
 import tasks
 import server/scenarios {
   checkpoint, close, run_command, send_sigterm, wait, write_bytes, write_bytes_until,
@@ -1146,5 +1147,76 @@ test "each shift ends once, and its figures never change" (steps: [Handover; 10]
     for number in max(ended.size - 99, 1)..=ended.size by 9 {
       expect send("b", "reset {number}\n") == ended[number - 1]
     }
+  })
+}
+
+// How a client ends its side of a connection.
+type Leaving = half_close | close | abort
+
+// A scene's named connections can't be half-closed or aborted, so this gives a plain socket.
+fn connect_and_send(text: Str) -> net.Conn {
+  socket = net.connect("127.0.0.1", 8090)
+  expect Net.write(socket, text) is :sent
+  socket
+}
+
+fn leave(socket: net.Conn, how: Leaving) {
+  match how {
+    :half_close => Net.shutdown(socket)
+    :close => Net.close(socket)
+    :abort => net.reset(socket)
+  }
+}
+
+// Returns the lines that arrive before the server closes the connection.
+fn read_to_end(socket: net.Conn) -> List<Text> {
+  var bytes = List<u8>()
+  loop {
+    match tasks.limit_waits(50s, () => Net.read(socket, edit bytes, 4096)) {
+      :ok(_) => {}
+      :closed => return bytes.utf8_lossy().lines().map(line => copy line)
+      :timed_out | :canceled | :malformed => panic("the connection wasn't closed cleanly")
+    }
+  }
+}
+
+test "a client that has gone doesn't replace a newer target, or end the shift" with scenarios {
+  how = each(Leaving.all)
+  with_server(() => {
+    line_up_jars(5)
+    socket = connect_and_send("ready\nreset\ntarget 250 252 260\n")
+    wait(100ms)
+    leave(socket, how)
+    expect send("plant", "target 1000 1010 1040\n").starts_with("target label=1000.0 ")
+
+    expect send_for_lines("screen", "", 6).lines()[5].contains(" jar=6 label=500.0 ")
+    wait(1s)
+    expect field(send("plant", "target\n"), "label") == "1000.0"
+    stats = send("plant", "stats\n")
+    expect count(stats, "signaled") == 6 and stats.ends_with(" shift=1 next=7\n")
+  })
+}
+
+const batch = "target 500 505 520\nready\nstats\nready\ncheck on\nready\n"
+
+test "a client that half-closes is answered up to its first change" with scenarios {
+  with_server(() => {
+    socket = connect_and_send(batch)
+    leave(socket, :half_close)
+    replies = read_to_end(socket)
+    expect replies.size == 5 and replies[0] == "target label=500.0 aim=505.0 upper=520.0"
+    expect replies[1].starts_with("fill jar=1 ") and replies[2].starts_with("stats signaled=1 ")
+    expect replies[3].starts_with("fill jar=2 ") and replies[4] == "error client_left"
+
+    expect field(send("a", "check\n"), "state") == "off"
+    expect send("a", "stats\n").ends_with(" next=3\n")
+  })
+}
+
+test "a client that stays has all of the same commands run" with scenarios {
+  with_server(() => {
+    replies = send_for_lines("a", batch, 6)
+    expect replies.lines()[4].starts_with("check state=on ")
+    expect field(replies.lines()[5], "jar") == "3"
   })
 }
