@@ -1220,3 +1220,75 @@ test "a client that stays has all of the same commands run" with scenarios {
     expect field(replies.lines()[5], "jar") == "3"
   })
 }
+
+// The commands of a script, once jar 1 is finished, and how each one's reply begins.
+table Line    | text: Str            | reply: Str            | is_change: Bool {
+  new_jar     | "ready"              | "fill "               | false
+  old_jar     | "ready 1"            | "fill jar=1 "         | false
+  early_jar   | "ready 99"           | "error out_of_order"  | false
+  stats       | "stats"              | "stats "              | false
+  mass        | "mass"               | "mass "               | false
+  show_target | "target"             | "target "             | false
+  show_check  | "check"              | "check "              | false
+  set_target  | "target 490 505 520" | "target label=490.0 " | true
+  bad_target  | "target 500 490 520" | "error bad_target"    | true
+  check_on    | "check on"           | "check state=on "     | true
+  check_off   | "check off"          | "check state=off "    | true
+  reset       | "reset"              | "stats "              | true
+  reset_first | "reset 1"            | "stats "              | true
+}
+
+test "once a client has left, it changes neither the target, the checking nor the shift" (
+  drawn: [Line; 8],
+  first_jar_at: u8,
+  jars_seen: u8,
+  how: Leaving,
+) with scenarios {
+  var script = copy drawn[..]
+  script.insert(first_jar_at % 9, :new_jar)
+  jars = List.filled_by(script.size, i => i).filter(i => script[i] is :new_jar)
+
+  // The client leaves while it waits for one of its jars, or else after the last.
+  seen = jars_seen % (jars.size + 1)
+  present = if jars.get(seen) is some(i) { i + 1 } else { script.size }
+  refused = script[present..].find_where(line => line.is_change)
+  answered = if how is :abort { present } else { present + (refused else script.size - present) }
+
+  with_server(["--stickiness", "0"], () => {
+    line_up_jars(0)
+    _ = send("plant", "ready\n")
+    socket = connect_and_send(script.map(line => "{line.text}\n").join(""))
+    _ = send_for_lines("screen", "", 1 + seen)
+    leave(socket, how)
+    wait(15s)
+
+    var label = "500.0", check = "off", shift = 1
+    for line in script[..present] {
+      if line is :set_target { label = "490.0" }
+      if line is :check_on { check = "on" }
+      if line is :check_off { check = "off" }
+      if line is :reset or (line is :reset_first and shift == 1) { shift += 1 }
+    }
+
+    now = send("plant", "target\ncheck\nstats\n")
+    expect field(now, "label") == label and field(now, "state") == check
+    expect count(now, "shift") == shift and count(now, "waiting") == 0
+
+    // After a full close, the jars stop as soon as a reply can't be delivered.
+    last_jar = 1 + jars.count(i => i < answered)
+    least = if how is :close { 1 + jars.count(i => i < present) } else { last_jar }
+    expect least < count(now, "next") <= last_jar + 1
+
+    if how is :half_close {
+      var starts = script[..answered].flat_map(line => line.reply_starts())
+      if refused is not none { starts.push("error client_left") }
+      replies = read_to_end(socket)
+      expect replies.size == starts.size
+      for i, reply in replies { expect reply.starts_with(starts[i]) }
+    }
+  })
+}
+
+fn Line.reply_starts(self) -> List<Text> {
+  if self is :reset | :reset_first { [@reply, "check ", "mass "] } else { [@reply] }
+}
