@@ -17,6 +17,7 @@ None.
 11. A reset never changes which portions a jar gets.
 12. A checked jar is never aimed lower than the aim that was set for it.
 13. However often `reset N` is sent, by however many clients, shift N ends only once, and its closing figures never change.
+14. Once a client has left, it changes neither the target, the checking nor the shift. README.md says what leaving is.
 
 ## Other rules
 - The limits bind the measured total. What an unchecked jar really gets may be under its label or over its upper limit, also after a change of target, and is reported.
@@ -27,7 +28,9 @@ None.
 - Anyone who can reach the port may run the machine.
 - The machine moves in ticks of 50 ms, and stands still until it has a target. It finishes at most 80 jars a minute, and a jar's wait starts when it reaches the chute.
 - A jar stays in line if its client disconnects, and a missed or rejected jar is never filled later.
-- A connection's next command isn't read until its jar is finished, so it has one jar in line at most.
+- A client that has left gets `error client_left` even for a command that would have changed nothing, such as a bad target or `reset N` for a shift that has ended.
+- A connection counts as aborted once it's reset, even if that's the answer to a reply that was sent after a full close.
+- A connection's next command isn't run until its jar is finished, so it has one jar in line at most.
 - Portions are made for the first waiting jar's target, or for the current target if no jar waits.
 - The checkweigher reads a jar exactly, and takes no time. After a reject, the next jar comes and the portions that stayed behind age, as after a fill.
 - After each checked jar that got kimchi, passed or rejected, the trim changes by an eighth of (measured − actual − trim). That step is rounded to the nearest 0.1 g, with halves away from zero. If it would take the trim below 0.0, the trim becomes 0.0, and the next step starts there. Misses and unchecked jars leave the trim alone.

@@ -15,6 +15,14 @@ pub type Command =
   | stats
   | reset(ShiftNumber?)
 
+// Whether it asks to change the target, the checking or the shift, which all clients share.
+pub fn Command.is_change(self) -> Bool {
+  match self {
+    :set_target(_, _, _) | :set_check(_) | :reset(_) => true
+    :show_target | :show_check | :ready(_) | :watch | :hoppers | :mass | :stats => false
+  }
+}
+
 pub fn parse_command(line: [u8]) -> Command? {
   match (try line.utf8()).words().list() {
     ["target"] => :show_target

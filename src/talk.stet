@@ -21,17 +21,27 @@ pub const options: listener.Options = listener.Options {
 }
 
 pub fn handle_connection(edit connection: listener.Connection) {
+  // Once a client is seen to have left, it changes neither the target, the checking nor the shift.
+  claim before set_target(_, _, _) { not listener.Connection.wait_for returned :peer_closed }
+  claim before set_check(_) { not listener.Connection.wait_for returned :peer_closed }
+  claim before State.end_shift(_, _) { not listener.Connection.wait_for returned :peer_closed }
+
+  var has_left = false
   loop {
+    invariant has_left == listener.Connection.wait_for returned :peer_closed
+
     line = read_next_line(edit connection)
 
     // A bad line closes the connection, since the client may be speaking some other protocol.
     command = protocol.parse_command(line) else return connection.send("error bad_command\n")
+    if has_left and command.is_change() { return connection.send("error client_left\n") }
+
     reply = match command {
       :show_target => show_target()
       :set_target(label, aim, upper) => set_target(label, aim, upper)
       :show_check => shared_state.read(Shared, state => protocol.check_line(state.weigher))
       :set_check(is_on) => set_check(is_on)
-      :ready(number) => signal_jar(edit connection, number)
+      :ready(number) => signal_jar(edit connection, number, edit has_left)
       :watch => return watch(edit connection)
       :hoppers => shared_state.read(Shared, state => protocol.hopper_lines(state.weigher.ring))
       :mass => shared_state.read(Shared, state => protocol.mass_line(state.weigher.ring))
@@ -84,8 +94,13 @@ fn last_finished_jar() -> Size { shared_state.read(Shared, state => state.weighe
 
 fn last_signaled_jar() -> Size { shared_state.read(Shared, state => state.weigher.last_jar) }
 
-// Replies when the jar is finished. If the client leaves first, the jar still stays in line.
-fn signal_jar(edit connection: listener.Connection, number: JarNumber?) -> Text {
+// Replies when the jar is finished. If the client leaves first, this sets `has_left`, and the jar
+// still stays in line.
+fn signal_jar(
+  edit connection: listener.Connection,
+  number: JarNumber?,
+  edit has_left: Bool,
+) -> Text {
   // A signal makes one change at most, and keeps the number that marks it as a repeat.
   claim shared_state.change.calls.size <= 1
   claim before Weigher.signal(_, passed) { passed == number }
@@ -103,13 +118,28 @@ fn signal_jar(edit connection: listener.Connection, number: JarNumber?) -> Text 
     return "error {refusal.name}\n"
   }
 
-  connection.flush()
-  has_finished = jar_finished.derive(jar).wait_until(forever, () => last_finished_jar() >= jar)
-
-  if not has_finished { fail listener.EndReason.draining }
+  if last_finished_jar() < jar and wait_for_jar(edit connection, jar) is :left { has_left = true }
 
   report = shared_state.read(Shared, state => state.report(jar)) else return "error forgotten\n"
   protocol.report_line(report)
+}
+
+type Presence = stayed | left
+
+// Waits until the jar is finished, and returns whether the client's close arrived first. A close is
+// only noticed once. This fails if the connection was aborted.
+fn wait_for_jar(edit connection: listener.Connection, jar: Size) -> Presence {
+  connection.flush()
+  key = jar_finished.derive(jar)
+  first_event = connection.wait_for(key, forever, () => last_finished_jar() >= jar)
+  if not key.wait_until(forever, () => last_finished_jar() >= jar) {
+    fail listener.EndReason.draining
+  }
+
+  // The first wait may have missed a close that came just before the jar, or an abort after one.
+  last_look = connection.wait_for(key, 0s, () => false)
+  if Net.peek(connection.socket) is :broken { fail listener.EndReason.aborted }
+  if first_event is :peer_closed or last_look is :peer_closed { :left } else { :stayed }
 }
 
 // Sends every report from now on. A watcher keeps only its place among the saved reports, so a slow
