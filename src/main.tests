@@ -1292,3 +1292,51 @@ test "once a client has left, it changes neither the target, the checking nor th
 fn Line.reply_starts(self) -> List<Text> {
   if self is :reset | :reset_first { [@reply, "check ", "mass "] } else { [@reply] }
 }
+
+test "a client leaves by closing behind a repeat, unless that jar is finished" with scenarios {
+  (repeated, last_reply, shift) = each((1, "mass ", 2), (2, "error client_left", 1))
+  with_server(() => {
+    line_up_jars(0)
+    _ = send("plant", "ready\n")
+    send_ahead("a", "ready\n")
+    socket = connect_and_send("ready {repeated}\nreset\n")
+    leave(socket, :half_close)
+    replies = read_to_end(socket)
+    expect replies[0].starts_with("fill jar={repeated} ")
+    expect replies[replies.size - 1].starts_with(last_reply)
+    expect count(send("plant", "stats\n"), "shift") == shift
+  })
+}
+
+test "a shutdown reports the jar of a client that has left" with scenarios {
+  how = each(Leaving.all)
+  with_server(() => {
+    line_up_jars(7)
+    socket = connect_and_send("ready\nreset\n")
+    wait(100ms)
+    leave(socket, how)
+    _ = stop_cleanly()
+
+    reports = last_words("screen")
+    miss = reports.lines()[7]
+    expect miss.starts_with("miss jar=8 label=500.0 reason=shutdown ")
+    if how is :half_close {
+      expect read_to_end(socket).join("\n") == "{miss}\nerror client_left"
+    }
+  })
+}
+
+test "a close is noticed even if the jar finishes while earlier replies are stuck" with scenarios {
+  with_server(() => {
+    start_packing()
+
+    // The first replies fit in the connection, and the rest are held back until after the signal.
+    socket = connect_and_send("hoppers\n".repeat(40))
+    wait(100ms)
+    expect Net.write(socket, "hoppers\n".repeat(40) + "ready\nreset\n") is :sent
+    leave(socket, :half_close)
+    wait(5s)
+    expect count(send("plant", "stats\n"), "filled") == 1
+    expect read_to_end(socket).last() == "error client_left"
+  })
+}
