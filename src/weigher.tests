@@ -487,3 +487,33 @@ test "handovers change no jar, and the shifts add up to a run that has none" (
     for i, figure in weigher.figures() { expect closed[i] + figure == unbroken.figures()[i] }
   }
 }
+
+const readme: Str = embed "../README.md"
+
+// Returns the least and the most that README.md says are rejected, in tenths of a percent.
+fn promised_rejects(stickiness: Stickiness, target: Str, size: HopperCount) -> (Int, Int)? {
+  rows = readme.lines().map(line => line.split('|').map(cell => cell.trim()))
+  column = try rows.filter_map(row => row.find("Ring of {size}")).first()
+  row = try rows.first_where(row => row.get(1) == "{stickiness}" and row.get(2) == "`{target}`")
+  (least, most) = row[column].trim_suffix("%").cut_text(" to ")
+  ((try Grams.read(least)).units, (try Grams.read(try most)).units)
+}
+
+// Makes the run that README.md describes, and compares it with the table there.
+fn expect_promised_rejects(stickiness: Stickiness, target: Str, size: HopperCount) {
+  [label, aim, upper] = target.words().filter_map(Grams.read) else panic("not a target")
+  var weigher = Weigher(Ring(size, Kimchi(1, stickiness)), jar_wait: 2s)
+  weigher.target = Target { label, aim, upper }
+  weigher.is_checking = true
+  weigher.settle()
+  for _ in 0..3000 { _ = weigher.run_jar() }
+
+  rejects = (2 * weigher.rejected + 3) / 6
+  (least, most) = promised_rejects(stickiness, target, size)
+    else panic("README.md doesn't say that a ring of {size} rejects {rejects} in 1000")
+  expect least <= rejects <= most
+}
+
+test "README.md says how many sticky jars a small ring rejects" {
+  expect_promised_rejects(30, "500 530 575", 8)
+}
