@@ -514,6 +514,9 @@ fn expect_promised_rejects(stickiness: Stickiness, target: Str, size: HopperCoun
   expect least <= rejects <= most
 }
 
-test "README.md says how many sticky jars a small ring rejects" {
-  expect_promised_rejects(30, "500 530 575", 8)
+test "README.md says how many jars each ring rejects" {
+  set_time_limit(120s)
+  wide_enough = [(3, "500 507 520"), (10, "500 515 540"), (30, "500 530 575"), (100, "500 600 750")]
+  size = each(8, 10, 12, 14)
+  for (stickiness, target) in wide_enough { expect_promised_rejects(stickiness, target, size) }
 }
