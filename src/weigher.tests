@@ -500,15 +500,15 @@ fn promised_rejects(stickiness: Stickiness, target: Str, size: HopperCount) -> (
 }
 
 // Makes the run that README.md describes, and compares it with the table there.
-fn expect_promised_rejects(stickiness: Stickiness, target: Str, size: HopperCount) {
+fn expect_promised_rejects(stickiness: Stickiness, target: Str, size: HopperCount, seed: Int) {
   [label, aim, upper] = target.words().filter_map(Grams.read) else panic("not a target")
-  var weigher = Weigher(Ring(size, Kimchi(1, stickiness)), jar_wait: 2s)
+  var weigher = Weigher(Ring(size, Kimchi(seed, stickiness)), jar_wait: 2s)
   weigher.target = Target { label, aim, upper }
   weigher.is_checking = true
   weigher.settle()
   for _ in 0..3000 { _ = weigher.run_jar() }
 
-  rejects = (2 * weigher.rejected + 3) / 6
+  rejects = (weigher.rejected + 1) / 3  // to the nearest one in 1000
   (least, most) = promised_rejects(stickiness, target, size)
     else panic("README.md doesn't say that a ring of {size} rejects {rejects} in 1000")
   expect least <= rejects <= most
@@ -518,5 +518,8 @@ test "README.md says how many jars each ring rejects" {
   set_time_limit(120s)
   wide_enough = [(3, "500 507 520"), (10, "500 515 540"), (30, "500 530 575"), (100, "500 600 750")]
   size = each(8, 10, 12, 14)
-  for (stickiness, target) in wide_enough { expect_promised_rejects(stickiness, target, size) }
+  seed = each(1..=5)
+  for (stickiness, target) in wide_enough {
+    expect_promised_rejects(stickiness, target, size, seed)
+  }
 }
