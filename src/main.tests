@@ -284,11 +284,12 @@ test "a half-sent line is dropped after a minute, or sooner to make room" with s
 }
 
 test "a client's minute of silence doesn't include the wait for its jar" with scenarios {
-  (start, rest) = each(("", "stats\n"), ("sta", "ts\n"))
+  (start, during, rest) = each(("", "", "stats\n"), ("sta", "", "ts\n"), ("", "sta", "ts\n"))
   with_server(() => {
     _ = send("plant", "target 500 505 520\n")
     for jar in 1..100 { send_ahead("client-{jar}", "ready\n") }
-    expect send_for_lines("a", "ready\n{start}", 1).contains(" jar=100 ")
+    send_ahead("a", "ready\n{start}")
+    expect send_for_lines("a", during, 1).contains(" jar=100 ")
     wait(50s)
     expect send("a", rest).starts_with("stats ")
   })
