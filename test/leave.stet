@@ -66,4 +66,5 @@ fn main() {
   _ = ask(edit clerk, "ready")
   stats = ask(edit clerk, "stats")
   if not stats.ends_with(" shift=1 next={clients + 3}") { panic("a late command ran: {stats}") }
+  _ = take server
 }
