@@ -1341,3 +1341,119 @@ test "a close is noticed even if the jar finishes while earlier replies are stuc
     expect read_to_end(socket).last() == "error client_left"
   })
 }
+
+test "until there's a target, the hoppers are empty and no jar is taken" with scenarios {
+  with_server(["--hoppers", "8"], () => {
+    empty = "phase=empty reading=0.0 waited=0 drive=100 tare=0.0 residue=0.0\n"
+    expect send("a", "hoppers\n")
+      == "hoppers count=8\n" + List.filled_by(8, i => "hopper number={i + 1} {empty}").join("")
+    expect send("a", "ready 2\n") == "error out_of_order\n"
+    expect send("a", "ready 1\n") == "error no_target\n"
+    expect send("a", "stats\n").ends_with(" shift=1 next=1\n")
+  })
+}
+
+test "any blanks can surround a command's words" with scenarios {
+  with_server(() => {
+    expect send("a", each("  target\t500\t505\t520  \n", " target   500 \t 505  520 \n"))
+      == "target label=500.0 aim=505.0 upper=520.0\n"
+  })
+}
+
+test "a command has at most 256 bytes" with scenarios {
+  with_server(() => {
+    expect send("a", "stats".pad_end(256) + "\n") == zero_stats(shift: 1, next: 1)
+    reply = write_bytes("a", "stats".pad_end(257) + "\n", 1s)
+    expect reply.bytes() == "error bad_command\n" and reply.is_closed()
+  })
+}
+
+// Sends text, closes the sending side at once, and returns the lines that come back.
+fn send_and_half_close(text: Str) -> List<Text> {
+  socket = connect_and_send(text)
+  leave(socket, :half_close)
+  read_to_end(socket)
+}
+
+test "a client that waits for no jar hasn't left, however soon it closes" with scenarios {
+  with_server(() => {
+    counts = "trim=0.0 passed=0 underweight=0 overweight=0 excess=0.0"
+    expect send_and_half_close("reset\ntarget 500 505 520\ncheck on\n").join("\n")
+      == zero_stats(shift: 1, next: 1)
+        + "check state=off {counts}\n"
+        + "mass fed=0.0 packed=0.0 reworked=0.0 held=0.0 stuck=0.0\n"
+        + "target label=500.0 aim=505.0 upper=520.0\n"
+        + "check state=on {counts}"
+    expect field(send("a", "check\n"), "state") == "on"
+    expect send("a", "stats\n").ends_with(" shift=2 next=1\n")
+  })
+}
+
+test "a last line with no ending isn't run" with scenarios {
+  with_server(() => {
+    expect send_and_half_close("stats\nreset") == [zero_stats(shift: 1, next: 1).trim()]
+    expect send("a", "stats\n").ends_with(" shift=1 next=1\n")
+  })
+}
+
+test "a watcher that closes its sending side is disconnected" with scenarios {
+  with_server(() => { expect send_and_half_close("watch\n") == ["watching next=1"] })
+}
+
+test "a repeat gets its first report, whatever the target and checking are now" with scenarios {
+  with_server(() => {
+    start_packing()
+    fill = "fill jar=1 label=500.0 measured=505.1 giveaway=5.1 actual=503.4 hoppers=1,10,13,14\n"
+    expect send_at_rest("ready 1") == fill
+    _ = send("a", "check on\n")
+    _ = send_at_rest("target 250 252 260")
+
+    expect send("b", "ready 1\n") == fill
+    expect send("b", "stats\n")
+      == "stats signaled=1 filled=1 missed=0 waiting=0 giveaway=5.1 short=0 rejected=0"
+        + " shift=1 next=2\n"
+    expect send("b", "check\n")
+      == "check state=on trim=0.0 passed=0 underweight=0 overweight=0 excess=0.0\n"
+  })
+}
+
+test "an unchecked jar that old residue overfills is packed, and isn't flagged" with scenarios {
+  with_server(["--stickiness", "30", "--seed", "5"], () => {
+    _ = send("a", "target 5000 5050 5200\n")
+    _ = send_at_rest("target 300 303 312")
+    expect send_at_rest("ready")
+      == "fill jar=1 label=300.0 measured=302.9 giveaway=2.9 actual=315.1 hoppers=2,5,8,11\n"
+    expect send("a", "stats\n")
+      == "stats signaled=1 filled=1 missed=0 waiting=0 giveaway=2.9 short=0 rejected=0"
+        + " shift=1 next=2\n"
+    expect grams(send("a", "mass\n"), "packed") == 315.1
+  })
+}
+
+test "a client that has left is answered as usual, up to a bad line" with scenarios {
+  with_server(["--hoppers", "8"], () => {
+    replies = send_and_half_close(
+      "target 500 505 520\nready\nmass\nhoppers\ntarget\ncheck\nready 1\nnonsense\nstats\n"
+    )
+    expect replies.map(reply => copy reply.cut(' ').0).join(" ")
+      == "target fill mass hoppers {"hopper ".repeat(8)}target check fill error"
+    expect replies[0] == "target label=500.0 aim=505.0 upper=520.0" and replies[12] == replies[0]
+    expect replies[1].starts_with("fill jar=1 ") and replies[14] == replies[1]
+    expect replies[15] == "error bad_command"
+  })
+}
+
+test "clients that have closed keep their places until their jars are finished" with scenarios {
+  with_small_server(["--hoppers", "8"], () => {
+    _ = send("a", "target 10000 10000 10000\n")
+    for name in ["a", "b", "c"] {
+      send_ahead(name, "ready 1\n")
+      close(name)
+    }
+
+    wait(1s)
+    expect send("d", "ready 1\n") == "error too_many_clients\n"
+    wait(2s)
+    expect send("e", "ready 1\n").starts_with("miss jar=1 ")
+  })
+}
