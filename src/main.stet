@@ -27,7 +27,7 @@ data Options is cli.Cli {
 fn main() { serve(talk.options, state.usual_max_reports) }
 
 // Tests pass smaller limits than main does, so that they can reach them.
-fn serve(connections: listener.Options, max_reports: Size) {
+pub fn serve(connections: listener.Options, max_reports: Size) {
   options = cli.read<Options>("weigher")
   ring = Ring(options.hoppers, Kimchi(options.seed, options.stickiness))
   with Shared = state.new(Weigher(ring, options.jar_wait), max_reports) {

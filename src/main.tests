@@ -1,51 +1,14 @@
-// These tests run the real main on a simulated network and clock, so a wait takes no time and a
-// race can be repeated.
-import net
+// Scenes, which run the real server on a simulated network and clock.
 import tasks
-import server/scenarios {
-  checkpoint, close, run_command, send_sigterm, wait, write_bytes, write_bytes_until,
-}
+import server/scenarios { checkpoint, close, run_command, send_sigterm, wait, write_bytes }
 import ./protocol
-import ./target { Grams, Target }
-
-// Starts the server, and runs `scenario` against it.
-fn with_server(flags: [Str] = [], scenario: fn()) {
-  scenarios.run(main, settings: ["--listen", "127.0.0.1:8090"] + flags, scenario)
+import ./target { Target }
+import ./scenes/helpers {
+  Leaving, connect_and_send, count, expect_counted_once, field, grams, last_words, leave,
+  line_up_jars, read_to_end, send, send_ahead, send_and_half_close, send_at_rest, send_for_lines,
+  signal_hopeless_jar, start_checking, start_packing, sticky_counts, sticky_reports, stop_cleanly,
+  time_jars, with_server, with_small_server, zero_stats,
 }
-
-// Is like main, but has room for only 3 clients and 20 reports.
-fn small_main() -> u8 {
-  serve(listener.Options { ..talk.options, max_connections: 3 }, max_reports: 20) catch _ {
-    return 2
-  }
-
-  0
-}
-
-fn with_small_server(flags: [Str] = [], scenario: fn()) {
-  scenarios.run(small_main, settings: ["--listen", "127.0.0.1:8090"] + flags, scenario)
-}
-
-// Sends text on the named connection, which stays open, and returns what arrives within five
-// seconds.
-fn send(connection: Str, text: Str) -> Text {
-  write_bytes(connection, text, 5s).bytes().utf8_lossy()
-}
-
-// The same, but it waits for as long as it takes to get `count` lines.
-fn send_for_lines(connection: Str, text: Str, count: Size) -> Text {
-  write_bytes_until(connection, text, 5m, reply => reply.bytes().utf8_lossy().count("\n") >= count)
-    .bytes()
-    .utf8_lossy()
-}
-
-// Returns the value of `name=value` in a reply.
-fn field(line: Str, name: Str) -> Text {
-  line.words().filter_map(word => word.strip_prefix("{name}=")).first()
-    else panic("no {name} in {line}")
-}
-
-fn grams(line: Str, name: Str) -> Grams { Grams.read(field(line, name)) else panic("not a weight") }
 
 test "clients share the target, and a bad one changes nothing" with scenarios {
   with_server(() => {
@@ -93,12 +56,6 @@ test "the hoppers fill once there's a target" with scenarios {
     expect lines[1..].sum(line => grams(line, "reading"))
       == grams(mass, "fed") - grams(mass, "reworked")
   })
-}
-
-// Sets a target, and waits for the hoppers to fill.
-fn start_packing() {
-  _ = send("plant", "target 500 505 520\n")
-  wait(3s)
 }
 
 test "a ready jar is filled, and the books show it" with scenarios {
@@ -357,34 +314,6 @@ test "a shutdown gives up on a jar after about three seconds" with scenarios {
   })
 }
 
-// Sends text whose reply isn't due yet.
-fn send_ahead(connection: Str, text: Str) {
-  expect write_bytes(connection, text, 1ms).bytes().is_empty()
-}
-
-// Sends SIGTERM, and returns how many milliseconds the server takes to exit without complaint.
-fn stop_cleanly() -> Int {
-  since = checkpoint()
-  send_sigterm()
-  expect since.exit_codes() == [0] and since.log_lines().is_empty()
-  checkpoint().at - since.at
-}
-
-// Returns what's still unread on a connection that the server has closed.
-fn last_words(connection: Str) -> Text {
-  reply = write_bytes(connection, "", 1s)
-  expect reply.is_closed()
-  reply.bytes().utf8_lossy()
-}
-
-// Starts a watcher and the hoppers, and then has one client signal each of `count` jars.
-fn line_up_jars(count: Size) {
-  expect send("screen", "watch\n") == "watching next=1\n"
-  _ = send("plant", "target 500 505 520\n")
-  wait(2s)
-  for jar in 1..=count { send_ahead("client-{jar}", "ready {jar}\n") }
-}
-
 test "a shutdown reports every jar that it leaves unfilled" with scenarios {
   count = each(8, 100)
   with_server(() => {
@@ -420,14 +349,6 @@ test "a shutdown's misses each have their own label, and describe the same ring"
     expect seventh == "miss jar=7 label=500.0 reason=shutdown {ring}"
     expect last_words("client-8") == "miss jar=8 label=300.0 reason=shutdown {ring}"
   })
-}
-
-// Starts a watcher, and signals a jar that nothing fits. Another client then repeats its number.
-fn signal_hopeless_jar(signals: Str = "ready\n") {
-  expect send("screen", "watch\n") == "watching next=1\n"
-  _ = send("a", "target 10000 10000 10000\n")
-  send_ahead("a", signals)
-  send_ahead("b", "ready 1\n")
 }
 
 test "a shutdown's miss goes to a repeat too, and no jar follows it" with scenarios {
@@ -597,16 +518,6 @@ test "each jar gets one true report, which all are told, whenever the server sto
   })
 }
 
-fn time_replies(command: Str, count: Size) -> Int {
-  since = checkpoint()
-  expect send_for_lines("a", "{command}\n".repeat(count), count).lines().size == count
-  checkpoint().at - since.at
-}
-
-// Returns how many milliseconds the machine takes to finish `count` jars. A scene needs some time
-// to read even an instant reply, which is left out.
-fn time_jars(count: Size) -> Int { time_replies("ready", count) - time_replies("stats", 1) }
-
 test "the line moves at 80 jars a minute, times --speed" with scenarios {
   speed = each(1, 10)
   with_server(["--speed", "{speed}"], () => {
@@ -692,28 +603,6 @@ test "checking starts off, and needs no target" with scenarios {
     expect send("b", "check\n") == "check state=on {counts}"
   })
 }
-
-fn start_checking(target: Str) { _ = send_for_lines("a", "check on\ntarget {target}\n", 2) }
-
-// Waits until every hopper has settled, and then sends a command.
-fn send_at_rest(command: Str) -> Text {
-  while send("a", "hoppers\n").lines()[1..].any(line => field(line, "phase") != "settled") {
-    wait(1s)
-  }
-
-  send("a", "{command}\n")
-}
-
-const sticky_reports: List<Text> = [
-  "reject jar=1 label=500.0 reason=underweight measured=504.8 actual=488.2 hoppers=4,7,12,13"
-    + " trim=0.0\n",
-  "fill jar=2 label=500.0 measured=507.0 giveaway=7.0 actual=500.4 hoppers=5,8,11 trim=2.1\n",
-  "fill jar=3 label=500.0 measured=508.0 giveaway=8.0 actual=501.1 hoppers=2,3,4,9 trim=2.7\n",
-  "reject jar=4 label=500.0 reason=underweight measured=508.5 actual=496.3 hoppers=1,2,4,5,14"
-    + " trim=3.2\n",
-]
-
-const sticky_counts = "passed=2 underweight=2 overweight=0 excess=1.5\n"
 
 test "short jars are rejected, the aim is corrected, and the books show it" with scenarios {
   with_server(["--stickiness", "30"], () => {
@@ -837,11 +726,6 @@ test "a reject during a shutdown goes to its client, a repeat and a watcher" wit
   })
 }
 
-fn zero_stats(shift: Int, next: Int) -> Text {
-  "stats signaled=0 filled=0 missed=0 waiting=0 giveaway=0.0 short=0 rejected=0"
-    + " shift={shift} next={next}\n"
-}
-
 test "a reset needs no target, and can be sent again" with scenarios {
   with_server(() => {
     zeros = "check state=off trim=0.0 passed=0 underweight=0 overweight=0 excess=0.0\n"
@@ -951,27 +835,6 @@ test "jars in line go on into the next shift, and a watcher sees only them" with
     expect send("plant", "stats\n").starts_with("stats signaled=3 filled=3 missed=0 waiting=0 ")
     expect grams(send("plant", "mass\n"), "packed") == fills.sum(fill => grams(fill, "actual"))
   })
-}
-
-fn count(line: Str, name: Str) -> Int { field(line, name).to_int() else panic("not a count") }
-
-// `shifts` are replies to `reset`. Each has to add up, and between them they count each report
-// once.
-fn expect_counted_once(shifts: [Text], reports: [Text]) {
-  for shift in shifts {
-    expect count(shift, "signaled")
-      == ["filled", "missed", "rejected", "waiting"].sum(name => count(shift, name))
-    expect grams(shift, "fed")
-      == ["packed", "reworked", "held", "stuck"].sum(name => grams(shift, name))
-  }
-
-  for (name, start) in [("filled", "fill "), ("missed", "miss "), ("rejected", "reject ")] {
-    expect shifts.sum(shift => count(shift, name))
-      == reports.count(report => report.starts_with(start))
-  }
-
-  expect shifts.sum(shift => grams(shift, "packed"))
-    == reports.filter(report => report.starts_with("fill ")).sum(fill => grams(fill, "actual"))
 }
 
 test "clients that signal and reset at once get each jar counted in one shift" with scenarios {
@@ -1149,36 +1012,6 @@ test "each shift ends once, and its figures never change" (steps: [Handover; 10]
       expect send("b", "reset {number}\n") == ended[number - 1]
     }
   })
-}
-
-// How a client ends its side of a connection.
-type Leaving = half_close | close | abort
-
-// A scene's named connections can't be half-closed or aborted, so this gives a plain socket.
-fn connect_and_send(text: Str) -> net.Conn {
-  socket = net.connect("127.0.0.1", 8090)
-  expect Net.write(socket, text) is :sent
-  socket
-}
-
-fn leave(socket: net.Conn, how: Leaving) {
-  match how {
-    :half_close => Net.shutdown(socket)
-    :close => Net.close(socket)
-    :abort => net.reset(socket)
-  }
-}
-
-// Returns the lines that arrive before the server closes the connection.
-fn read_to_end(socket: net.Conn) -> List<Text> {
-  var bytes = List<u8>()
-  loop {
-    match tasks.limit_waits(50s, () => Net.read(socket, edit bytes, 4096)) {
-      :ok(_) => {}
-      :closed => return bytes.utf8_lossy().lines().map(line => copy line)
-      :timed_out | :canceled | :malformed => panic("the connection wasn't closed cleanly")
-    }
-  }
 }
 
 test "a client that has gone doesn't replace a newer target, or end the shift" with scenarios {
@@ -1366,13 +1199,6 @@ test "a command has at most 256 bytes" with scenarios {
     reply = write_bytes("a", "stats".pad_end(257) + "\n", 1s)
     expect reply.bytes() == "error bad_command\n" and reply.is_closed()
   })
-}
-
-// Sends text, closes the sending side at once, and returns the lines that come back.
-fn send_and_half_close(text: Str) -> List<Text> {
-  socket = connect_and_send(text)
-  leave(socket, :half_close)
-  read_to_end(socket)
 }
 
 test "a client that waits for no jar hasn't left, however soon it closes" with scenarios {
