@@ -6,8 +6,8 @@ import ./target { Target }
 import ./scenes/helpers {
   Leaving, connect_and_send, count, expect_counted_once, field, grams, last_words, leave,
   line_up_jars, read_to_end, send, send_ahead, send_and_half_close, send_at_rest, send_for_lines,
-  signal_hopeless_jar, start_checking, start_packing, sticky_counts, sticky_reports, stop_cleanly,
-  time_jars, with_server, with_small_server, zero_stats,
+  send_last, signal_hopeless_jar, start_checking, start_packing, sticky_counts, sticky_reports,
+  stop_cleanly, time_jars, with_server, with_small_server, zero_stats,
 }
 
 test "clients share the target, and a bad one changes nothing" with scenarios {
@@ -22,7 +22,7 @@ test "clients share the target, and a bad one changes nothing" with scenarios {
 test "a new target applies to later jars, and not to one that's waiting" with scenarios {
   with_server(() => {
     _ = send("plant", "target 500 505 520\n")
-    expect write_bytes("a", "ready\n", 100ms).bytes().is_empty()
+    send_ahead("a", "ready\n", quiet_for: 100ms)
     expect send("plant", "target 400 404 416\n") == "target label=400.0 aim=404.0 upper=416.0\n"
 
     later = send("b", "ready\n")
@@ -34,7 +34,7 @@ test "a new target applies to later jars, and not to one that's waiting" with sc
 
 test "a reply isn't held back behind a jar that's waiting" with scenarios {
   with_server(() => {
-    expect write_bytes("a", "target 500 505 520\nready\n", 100ms).bytes()
+    expect send("a", "target 500 505 520\nready\n", 100ms)
       == "target label=500.0 aim=505.0 upper=520.0\n"
     expect send("a", "").starts_with("fill jar=1 ")
   })
@@ -134,7 +134,7 @@ test "clients that signal the same jar at once share one fill" with scenarios {
 test "a client that lost its reply can ask again, and gets no second fill" with scenarios {
   with_server(() => {
     _ = send("a", "target 500 505 520\n")
-    expect write_bytes("a", "ready 1\n", 100ms).bytes().is_empty()
+    send_ahead("a", "ready 1\n", quiet_for: 100ms)
     close("a")
     wait(each(0s, 10s))
 
@@ -156,8 +156,7 @@ test "a watcher sees each later jar once, in order" with scenarios {
     _ = send("b", "ready 2\n")
     expect send("screen", "") == replies.sorted().join("")
 
-    reply = write_bytes("screen", "ready\n", 1s)
-    expect reply.bytes() == "error bad_command\n" and reply.is_closed()
+    expect send_last("screen", "ready\n") == "error bad_command\n"
   })
 }
 
@@ -181,8 +180,7 @@ test "a full line refuses a new jar, and answers all 100 that are in it" with sc
 test "a full server turns a new client away, until another leaves" with scenarios {
   with_small_server(() => {
     for name in ["a", "b", "c"] { expect send(name, "target\n") == "error no_target\n" }
-    reply = write_bytes("d", "target 500 505 520\n", 5s)
-    expect reply.bytes() == "error too_many_clients\n" and reply.is_closed()
+    expect send_last("d", "target 500 505 520\n") == "error too_many_clients\n"
 
     expect send("a", "target\n") == "error no_target\n"
     close("a")
@@ -212,9 +210,8 @@ test "a watcher that falls behind holds nobody up, and is told where it lost tra
     reports = send_for_lines("a", "ready\n".repeat(1000), 1000)
     expect reports.lines().size == 1000
 
-    reply = write_bytes("screen", "", 5s)
-    seen = reply.bytes().utf8_lossy().strip_suffix("error forgotten\n") else panic("it wasn't told")
-    expect seen.ends_with("\n") and reports.starts_with(seen) and reply.is_closed()
+    seen = last_words("screen").strip_suffix("error forgotten\n") else panic("it wasn't told")
+    expect seen.ends_with("\n") and reports.starts_with(seen)
   })
 }
 
@@ -223,7 +220,7 @@ test "a silent client is dropped after a minute, unless it's watching" with scen
     start_packing()
     _ = send("screen", "watch\n")
     wait(70s)
-    expect write_bytes("plant", "", 1s).is_closed()
+    expect last_words("plant") == ""
     fill = send("a", "ready\n")
     expect fill.starts_with("fill jar=1 ") and send("screen", "") == fill
   })
@@ -236,7 +233,7 @@ test "a half-sent line is dropped after a minute, or sooner to make room" with s
     wait(45s)
     expect not write_bytes("c", "", 1s).is_closed()
     wait(15s)
-    expect write_bytes("c", "", 1s).is_closed()
+    expect last_words("c") == ""
   })
 }
 
@@ -255,10 +252,9 @@ test "a client's minute of silence doesn't include the wait for its jar" with sc
 test "a shutdown lets a waiting jar finish" with scenarios {
   with_server(() => {
     _ = send("a", "target 500 505 520\n")
-    expect write_bytes("a", "ready\n", 100ms).bytes().is_empty()
-    since = checkpoint()
-    send_sigterm()
-    expect send("a", "").starts_with("fill jar=1 ") and since.exit_codes() == [0]
+    send_ahead("a", "ready\n", quiet_for: 100ms)
+    _ = stop_cleanly()
+    expect last_words("a").starts_with("fill jar=1 ")
   })
 }
 
@@ -266,13 +262,11 @@ test "a watcher sees the jars that finish during a shutdown" with scenarios {
   with_server(() => {
     expect send("screen", "watch\n") == "watching next=1\n"
     _ = send("plant", "target 500 505 520\n")
-    for i in 0..3 { _ = write_bytes("client-{i}", "ready\n", 1ms) }
-    since = checkpoint()
-    send_sigterm()
-    expect since.exit_codes() == [0]
+    for i in 0..3 { send_ahead("client-{i}", "ready\n") }
+    _ = stop_cleanly()
 
-    fills = List.filled_by(3, i => send("client-{i}", ""))
-    expect fills.all(fill => fill.starts_with("fill ")) and send("screen", "") == fills.join("")
+    fills = List.filled_by(3, i => last_words("client-{i}"))
+    expect fills.all(fill => fill.starts_with("fill ")) and last_words("screen") == fills.join("")
   })
 }
 
@@ -288,16 +282,14 @@ test "a watcher gets every report that a client does, whenever the server stops"
     _ = send("plant", "target 500 505 520\n")
     var replies = ""
     for i, burst in bursts {
-      replies.add(write_bytes("client-{i}", "ready\n".repeat(burst), 1ms).bytes().utf8_lossy())
+      replies.add(send("client-{i}", "ready\n".repeat(burst), 1ms))
     }
 
     wait(weigher.tick_time * ticks_before_stop)
-    since = checkpoint()
-    send_sigterm()
-    expect since.exit_codes() == [0]
+    _ = stop_cleanly()
 
-    for i in 0..bursts.size { replies.add(send("client-{i}", "")) }
-    watched = send("screen", "")
+    for i in 0..bursts.size { replies.add(last_words("client-{i}")) }
+    watched = last_words("screen")
     expect watched.lines().sorted() == replies.lines().sorted()
   })
 }
@@ -305,11 +297,8 @@ test "a watcher gets every report that a client does, whenever the server stops"
 test "a shutdown gives up on a jar after about three seconds" with scenarios {
   with_server(() => {
     _ = send("plant", "target 500 505 520\n")
-    for i in 0..20 { _ = write_bytes("client-{i}", "ready\n", 1ms) }
-    since = checkpoint()
-    send_sigterm()
-    expect since.exit_codes() == [0] and 3000 <= checkpoint().at - since.at <= 4000
-
+    for i in 0..20 { send_ahead("client-{i}", "ready\n") }
+    expect 3000 <= stop_cleanly() <= 4000
     expect last_words("client-19").starts_with("miss jar=20 label=500.0 reason=shutdown ")
   })
 }
@@ -427,7 +416,7 @@ test "a shutdown answers the whole commands that have arrived, and waits for no 
 test "a client that has stopped reading can't delay others' reports, or the exit" with scenarios {
   with_server(() => {
     // These replies are more than the connection holds.
-    _ = write_bytes("deaf", "hoppers\n".repeat(1000), 0s)
+    _ = send("deaf", "hoppers\n".repeat(1000), 0s)
     line_up_jars(8)
     since = checkpoint()
     send_sigterm()
@@ -470,12 +459,12 @@ test "each jar gets one true report, which all are told, whenever the server sto
       }
 
       asked_for.push(jars.size)
-      heard.push(write_bytes("client-{i}", "ready {jars.size}\n", 1ms).bytes().utf8_lossy())
+      heard.push(send("client-{i}", "ready {jars.size}\n", 1ms))
       if client.leaves { close("client-{i}") }
     }
 
     // The clerk is shown the books once the last jar is finished.
-    var books = write_bytes("clerk", "ready {jars.size}\nstats\nmass\n", 1ms).bytes().utf8_lossy()
+    var books = send("clerk", "ready {jars.size}\nstats\nmass\n", 1ms)
     wait(weigher.tick_time * (ticks_before_stop / 4))
     elapsed_ms = stop_cleanly()
     expect elapsed_ms <= 3200
@@ -560,23 +549,17 @@ test "a bad option exits with 2, and a port that's in use with 1" with scenarios
 
 test "a bad line closes the connection" with scenarios {
   with_server(() => {
-    reply = write_bytes("a", each("eat kimchi\ntarget\n", "x".repeat(1000)), 1s)
-    expect reply.bytes() == "error bad_command\n"
-    expect reply.is_closed()
+    expect send_last("a", each("eat kimchi\ntarget\n", "x".repeat(1000))) == "error bad_command\n"
   })
 }
 
 test "a shutdown starts no new jar, but still answers a repeat" with scenarios {
   with_server(() => {
     _ = send("plant", "target 500 505 520\n")
-    expect write_bytes("a", "ready\nready 1\nready 2\n{each("ready", "ready 3")}\n", 1ms)
-      .bytes()
-      .is_empty()
-    expect write_bytes("b", "ready\n", 1ms).bytes().is_empty()
-    since = checkpoint()
-    send_sigterm()
-    expect since.exit_codes() == [0]
-    expect send("a", "").lines().map(report => field(report, "jar")) == ["1", "1", "2"]
+    send_ahead("a", "ready\nready 1\nready 2\n{each("ready", "ready 3")}\n")
+    send_ahead("b", "ready\n")
+    _ = stop_cleanly()
+    expect last_words("a").lines().map(report => field(report, "jar")) == ["1", "1", "2"]
   })
 }
 
@@ -584,11 +567,7 @@ test "a shutdown doesn't wait for an idle client, or a watcher of an empty line"
   with_server(() => {
     expect send("screen", "watch\n") == "watching next=1\n"
     expect send("a", "target\n") == "error no_target\n"
-    since = checkpoint()
-    send_sigterm()
-    expect since.exit_codes() == [0]
-    elapsed_ms = checkpoint().at - since.at
-    expect elapsed_ms < 1000
+    expect stop_cleanly() < 1000
   })
 }
 
@@ -598,8 +577,7 @@ test "checking starts off, and needs no target" with scenarios {
     expect send("a", "check\n") == "check state=off {counts}"
     expect send("a", "check on\n") == "check state=on {counts}"
     expect send("a", "ready\n") == "error no_target\n"
-    reply = write_bytes("a", "check maybe\n", 1s)
-    expect reply.bytes() == "error bad_command\n" and reply.is_closed()
+    expect send_last("a", "check maybe\n") == "error bad_command\n"
     expect send("b", "check\n") == "check state=on {counts}"
   })
 }
@@ -682,9 +660,9 @@ test "a jar that's exactly on both limits passes" with scenarios {
 
 test "switching off applies to later jars, and not to one that's waiting" with scenarios {
   with_server(["--jar-wait", "60s"], () => {
-    _ = write_bytes("a", "check on\ntarget 500 505 520\n", 100ms)
+    _ = send("a", "check on\ntarget 500 505 520\n", 100ms)
     send_ahead("a", "ready 1\n")
-    expect write_bytes("b", "check off\nready 2\n", 100ms).bytes().starts_with("check state=off ")
+    expect send("b", "check off\nready 2\n", 100ms).starts_with("check state=off ")
     expect field(send("plant", "stats\n"), "waiting") == "2"
 
     expect send_for_lines("a", "", 1).ends_with(" trim=0.0\n")
@@ -797,8 +775,7 @@ test "a reset with anything else on its line resets nothing" with scenarios {
   with_server(() => {
     start_packing()
     _ = send_at_rest("ready")
-    reply = write_bytes("a", "reset now\n", 1s)
-    expect reply.bytes() == "error bad_command\n" and reply.is_closed()
+    expect send_last("a", "reset now\n") == "error bad_command\n"
     expect send("b", "stats\n").starts_with("stats signaled=1 filled=1 ")
   })
 }
@@ -824,7 +801,7 @@ test "jars in line go on into the next shift, and a watcher sees only them" with
     for jar in 2..=4 { send_ahead("client-{jar}", "ready {jar}\n") }
 
     // The reply comes at once, even though this client's next command has to wait.
-    closing = write_bytes("a", "reset\nready 4\n", 100ms).bytes().utf8_lossy()
+    closing = send("a", "reset\nready 4\n", 100ms)
     expect closing.starts_with("stats signaled=4 filled=1 missed=0 waiting=3 ")
     expect closing.lines().size == 3
     expect send("plant", "stats\n").starts_with("stats signaled=3 filled=0 missed=0 waiting=3 ")
@@ -906,11 +883,11 @@ test "whatever has happened, the `next` in stats is a new jar's number" (events:
       match event {
         :jar => {
           next = count(send("plant", "stats\n"), "next")
-          _ = write_bytes("client-{i}", "ready {next}\n", 1ms)
+          _ = send("client-{i}", "ready {next}\n", 1ms)
           jars += 1
         }
         :refused_jar => expect send("plant", "ready {jars + 2}\n") == "error out_of_order\n"
-        :repeat => if jars > 0 { _ = write_bytes("client-{i}", "ready 1\n", 1ms) }
+        :repeat => if jars > 0 { _ = send("client-{i}", "ready 1\n", 1ms) }
         :handover => {
           expect send("plant", "reset\n").lines()[0].ends_with(" shift={shift} next={jars + 1}")
           shift += 1
@@ -951,8 +928,7 @@ test "the figures of the last 100 shifts are kept" with scenarios {
     expect second.lines().size == 3 and second.starts_with(zero_stats(shift: 2, next: 1))
     expect send("a", "stats\n") == zero_stats(shift: 102, next: 1)
 
-    reply = write_bytes("a", "reset 0\n", 1s)
-    expect reply.bytes() == "error bad_command\n" and reply.is_closed()
+    expect send_last("a", "reset 0\n") == "error bad_command\n"
   })
 }
 
@@ -997,7 +973,7 @@ test "each shift ends once, and its figures never change" (steps: [Handover; 10]
           expect send("a", "reset {open + 1 + by_more}\n") == "error out_of_order\n"
         :lost_reply => {
           books = send("a", "stats\ncheck\n")
-          _ = write_bytes("unlucky", "reset {open}\n", 0s)
+          _ = send("unlucky", "reset {open}\n", 0s)
           close("unlucky")
           ended.push(send("a", "reset {open}\n"))
           expect ended[open - 1].starts_with(books)
@@ -1196,8 +1172,7 @@ test "any blanks can surround a command's words" with scenarios {
 test "a command has at most 256 bytes" with scenarios {
   with_server(() => {
     expect send("a", "stats".pad_end(256) + "\n") == zero_stats(shift: 1, next: 1)
-    reply = write_bytes("a", "stats".pad_end(257) + "\n", 1s)
-    expect reply.bytes() == "error bad_command\n" and reply.is_closed()
+    expect send_last("a", "stats".pad_end(257) + "\n") == "error bad_command\n"
   })
 }
 
