@@ -249,16 +249,7 @@ test "a client's minute of silence doesn't include the wait for its jar" with sc
   })
 }
 
-test "a shutdown lets a waiting jar finish" with scenarios {
-  with_server(() => {
-    _ = send("a", "target 500 505 520\n")
-    send_ahead("a", "ready\n", quiet_for: 100ms)
-    _ = stop_cleanly()
-    expect last_words("a").starts_with("fill jar=1 ")
-  })
-}
-
-test "a watcher sees the jars that finish during a shutdown" with scenarios {
+test "a shutdown lets the jars in line finish, and a watcher sees them" with scenarios {
   with_server(() => {
     expect send("screen", "watch\n") == "watching next=1\n"
     _ = send("plant", "target 500 505 520\n")
@@ -294,23 +285,15 @@ test "a watcher gets every report that a client does, whenever the server stops"
   })
 }
 
-test "a shutdown gives up on a jar after about three seconds" with scenarios {
-  with_server(() => {
-    _ = send("plant", "target 500 505 520\n")
-    for i in 0..20 { send_ahead("client-{i}", "ready\n") }
-    expect 3000 <= stop_cleanly() <= 4000
-    expect last_words("client-19").starts_with("miss jar=20 label=500.0 reason=shutdown ")
-  })
-}
-
 test "a shutdown reports every jar that it leaves unfilled" with scenarios {
-  count = each(8, 100)
+  (jars, is_watched) = each((8, true), (100, true), (20, false))
   with_server(() => {
-    line_up_jars(count)
+    line_up_jars(jars)
+    if not is_watched { close("screen") }
     expect 3000 <= stop_cleanly() <= 3200
 
-    reports = List.filled_by(count, i => last_words("client-{i + 1}"))
-    expect last_words("screen") == reports.join("")
+    reports = List.filled_by(jars, i => last_words("client-{i + 1}"))
+    if is_watched { expect last_words("screen") == reports.join("") }
     fills = reports.count(report => report.starts_with("fill "))
     expect 4 <= fills <= 5
     for i, report in reports {
@@ -374,9 +357,11 @@ test "a jar whose own wait runs out during a shutdown keeps its usual reason" wi
   })
 }
 
-test "a shutdown with no jar in line is quick, and reports nothing" with scenarios {
+test "a shutdown with no jar in line waits for no idle client or watcher" with scenarios {
   with_server(() => {
-    line_up_jars(0)
+    expect send("screen", "watch\n") == "watching next=1\n"
+    _ = send("plant", each("target\n", "target 500 505 520\n"))
+    wait(2s)
     expect stop_cleanly() <= 200 and last_words("screen") == ""
   })
 }
@@ -563,14 +548,6 @@ test "a shutdown starts no new jar, but still answers a repeat" with scenarios {
   })
 }
 
-test "a shutdown doesn't wait for an idle client, or a watcher of an empty line" with scenarios {
-  with_server(() => {
-    expect send("screen", "watch\n") == "watching next=1\n"
-    expect send("a", "target\n") == "error no_target\n"
-    expect stop_cleanly() < 1000
-  })
-}
-
 test "checking starts off, and needs no target" with scenarios {
   with_server(() => {
     counts = "trim=0.0 passed=0 underweight=0 overweight=0 excess=0.0\n"
@@ -704,7 +681,7 @@ test "a reject during a shutdown goes to its client, a repeat and a watcher" wit
   })
 }
 
-test "a reset needs no target, and can be sent again" with scenarios {
+test "a plain reset needs no target, and ends another shift each time" with scenarios {
   with_server(() => {
     zeros = "check state=off trim=0.0 passed=0 underweight=0 overweight=0 excess=0.0\n"
       + "mass fed=0.0 packed=0.0 reworked=0.0 held=0.0 stuck=0.0\n"
