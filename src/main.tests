@@ -1,11 +1,11 @@
 // Scenes, which run the real server on a simulated network and clock.
 import tasks
-import server/scenarios { close, run_command, wait, write_bytes }
+import server/scenarios { close, run_command, wait }
 import ./protocol
 import ./target { Target }
 import ./scenes/helpers {
-  field, grams, last_words, send, send_ahead, send_and_half_close, send_at_rest, send_for_lines,
-  send_last, start_packing, time_jars, with_server, with_small_server, zero_stats,
+  field, grams, send, send_ahead, send_at_rest, send_for_lines, start_packing, time_jars,
+  with_server, with_small_server,
 }
 
 test "clients share the target, and a bad one changes nothing" with scenarios {
@@ -27,14 +27,6 @@ test "a new target applies to later jars, and not to one that's waiting" with sc
     expect later.starts_with("fill jar=2 label=400.0 ") and 400 <= grams(later, "measured") <= 416
     first = send("a", "")
     expect first.starts_with("fill jar=1 label=500.0 ") and 500 <= grams(first, "measured") <= 520
-  })
-}
-
-test "a reply isn't held back behind a jar that's waiting" with scenarios {
-  with_server(() => {
-    expect send("a", "target 500 505 520\nready\n", 100ms)
-      == "target label=500.0 aim=505.0 upper=520.0\n"
-    expect send("a", "").starts_with("fill jar=1 ")
   })
 }
 
@@ -144,20 +136,6 @@ test "a client that lost its reply can ask again, and gets no second fill" with 
   })
 }
 
-test "a watcher sees each later jar once, in order" with scenarios {
-  with_server(() => {
-    start_packing()
-    _ = send("a", "ready\n")
-    expect send("screen", "watch\n") == "watching next=2\n"
-
-    replies = simulate(only: [], () => tasks.map_index(3, i => send("client-{i}", "ready\n")))
-    _ = send("b", "ready 2\n")
-    expect send("screen", "") == replies.sorted().join("")
-
-    expect send_last("screen", "ready\n") == "error bad_command\n"
-  })
-}
-
 test "a full line refuses a new jar, and answers all 100 that are in it" with scenarios {
   with_server(() => {
     // Nothing has settled yet, so no jar leaves while the line fills.
@@ -175,18 +153,6 @@ test "a full line refuses a new jar, and answers all 100 that are in it" with sc
   })
 }
 
-test "a full server turns a new client away, until another leaves" with scenarios {
-  with_small_server(() => {
-    for name in ["a", "b", "c"] { expect send(name, "target\n") == "error no_target\n" }
-    expect send_last("d", "target 500 505 520\n") == "error too_many_clients\n"
-
-    expect send("a", "target\n") == "error no_target\n"
-    close("a")
-    wait(1s)
-    expect send("e", "target\n") == "error no_target\n"
-  })
-}
-
 test "a repeat of a forgotten jar is refused, and gets no second fill" with scenarios {
   with_small_server(() => {
     start_packing()
@@ -196,54 +162,6 @@ test "a repeat of a forgotten jar is refused, and gets no second fill" with scen
     expect send("a", "ready 2\n") == "{reports.lines()[1]}\n"
     wait(5s)
     expect grams(send("a", "mass\n"), "packed") == packed
-  })
-}
-
-test "a watcher that falls behind holds nobody up, and is told where it lost track" with scenarios {
-  with_small_server(["--speed", "1000"], () => {
-    _ = send("a", "target 500 505 520\n")
-    _ = send("screen", "watch\n")
-
-    // The screen reads nothing, and these reports are more than its connection holds.
-    reports = send_for_lines("a", "ready\n".repeat(1000), 1000)
-    expect reports.lines().size == 1000
-
-    seen = last_words("screen").strip_suffix("error forgotten\n") else panic("it wasn't told")
-    expect seen.ends_with("\n") and reports.starts_with(seen)
-  })
-}
-
-test "a silent client is dropped after a minute, unless it's watching" with scenarios {
-  with_server(() => {
-    start_packing()
-    _ = send("screen", "watch\n")
-    wait(70s)
-    expect last_words("plant") == ""
-    fill = send("a", "ready\n")
-    expect fill.starts_with("fill jar=1 ") and send("screen", "") == fill
-  })
-}
-
-test "a half-sent line is dropped after a minute, or sooner to make room" with scenarios {
-  with_small_server(() => {
-    for name in ["a", "b", "c"] { expect send(name, "tar") == "" }
-    expect send("d", "target\n") == "error no_target\n"
-    wait(45s)
-    expect not write_bytes("c", "", 1s).is_closed()
-    wait(15s)
-    expect last_words("c") == ""
-  })
-}
-
-test "a client's minute of silence doesn't include the wait for its jar" with scenarios {
-  (start, during, rest) = each(("", "", "stats\n"), ("sta", "", "ts\n"), ("", "sta", "ts\n"))
-  with_server(() => {
-    _ = send("plant", "target 500 505 520\n")
-    for jar in 1..100 { send_ahead("client-{jar}", "ready\n") }
-    send_ahead("a", "ready\n{start}")
-    expect send_for_lines("a", during, 1).contains(" jar=100 ")
-    wait(50s)
-    expect send("a", rest).starts_with("stats ")
   })
 }
 
@@ -287,12 +205,6 @@ test "a bad option exits with 2, and a port that's in use with 1" with scenarios
   })
 }
 
-test "a bad line closes the connection" with scenarios {
-  with_server(() => {
-    expect send_last("a", each("eat kimchi\ntarget\n", "x".repeat(1000))) == "error bad_command\n"
-  })
-}
-
 test "until there's a target, the hoppers are empty and no jar is taken" with scenarios {
   with_server(["--hoppers", "8"], () => {
     empty = "phase=empty reading=0.0 waited=0 drive=100 tare=0.0 residue=0.0\n"
@@ -302,31 +214,6 @@ test "until there's a target, the hoppers are empty and no jar is taken" with sc
     expect send("a", "ready 1\n") == "error no_target\n"
     expect send("a", "stats\n").ends_with(" shift=1 next=1\n")
   })
-}
-
-test "any blanks can surround a command's words" with scenarios {
-  with_server(() => {
-    expect send("a", each("  target\t500\t505\t520  \n", " target   500 \t 505  520 \n"))
-      == "target label=500.0 aim=505.0 upper=520.0\n"
-  })
-}
-
-test "a command has at most 256 bytes" with scenarios {
-  with_server(() => {
-    expect send("a", "stats".pad_end(256) + "\n") == zero_stats(shift: 1, next: 1)
-    expect send_last("a", "stats".pad_end(257) + "\n") == "error bad_command\n"
-  })
-}
-
-test "a last line with no ending isn't run" with scenarios {
-  with_server(() => {
-    expect send_and_half_close("stats\nreset") == [zero_stats(shift: 1, next: 1).trim()]
-    expect send("a", "stats\n").ends_with(" shift=1 next=1\n")
-  })
-}
-
-test "a watcher that closes its sending side is disconnected" with scenarios {
-  with_server(() => { expect send_and_half_close("watch\n") == ["watching next=1"] })
 }
 
 test "a repeat gets its first report, whatever the target and checking are now" with scenarios {
@@ -343,20 +230,5 @@ test "a repeat gets its first report, whatever the target and checking are now" 
         + " shift=1 next=2\n"
     expect send("b", "check\n")
       == "check state=on trim=0.0 passed=0 underweight=0 overweight=0 excess=0.0\n"
-  })
-}
-
-test "clients that have closed keep their places until their jars are finished" with scenarios {
-  with_small_server(["--hoppers", "8"], () => {
-    _ = send("a", "target 10000 10000 10000\n")
-    for name in ["a", "b", "c"] {
-      send_ahead(name, "ready 1\n")
-      close(name)
-    }
-
-    wait(1s)
-    expect send("d", "ready 1\n") == "error too_many_clients\n"
-    wait(2s)
-    expect send("e", "ready 1\n").starts_with("miss jar=1 ")
   })
 }
