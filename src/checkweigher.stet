@@ -1,5 +1,5 @@
-// The scale after the chute, which weighs what really fell into a jar, and learns how far off
-// the hoppers' scales are.
+// The checkweigher stands after the chute. It weighs what really fell into a jar, and learns how
+// far off the hoppers' scales are.
 import ./ring { Fill, max_fill }
 import ./target { Target, Grams, add_to_total }
 
@@ -29,8 +29,12 @@ pub fn Checkweigher.start_shift(edit self) {
 }
 
 // The trim for a target's label, in tenths of a gram.
-pub spec fn trim_of(scale: Checkweigher, target: Target) -> Int {
-  if scale.trim_label is some(label) and label == target.label { scale.trim.units } else { 0 }
+pub spec fn trim_of(checkweigher: Checkweigher, target: Target) -> Int {
+  if checkweigher.trim_label is some(label) and label == target.label {
+    checkweigher.trim.units
+  } else {
+    0
+  }
 }
 
 pub fn Checkweigher.trim_for(self, target: Target) -> Grams {

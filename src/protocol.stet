@@ -48,11 +48,12 @@ pub fn target_line(target: Target) -> Text {
 }
 
 pub fn check_line(machine: Weigher) -> Text {
-  scale = machine.checkweigher
+  checkweigher = machine.checkweigher
   state = if machine.is_checking { "on" } else { "off" }
-  trim: Grams = if machine.target is some(target) { scale.trim_for(target) } else { 0 }
-  "check state={state} trim={trim} passed={scale.passed} underweight={scale.underweight}"
-    + " overweight={scale.overweight} excess={scale.excess}\n"
+  trim: Grams = if machine.target is some(target) { checkweigher.trim_for(target) } else { 0 }
+  "check state={state} trim={trim} passed={checkweigher.passed}"
+    + " underweight={checkweigher.underweight} overweight={checkweigher.overweight}"
+    + " excess={checkweigher.excess}\n"
 }
 
 // Clients see the hoppers numbered from 1.

@@ -158,7 +158,7 @@ fn feed_goal(ideal: Grams, index: Size) -> Grams {
   (ideal * goal_percents[index % goal_percents.size]).div(100, :half_even)
 }
 
-type Care = leave | feed | reject | zero
+type Care = leave | feed | rework | zero
 
 fn care_for(hopper: Hopper, ideal: Grams, may_zero: Bool) -> Care {
   match hopper.phase {
@@ -166,7 +166,7 @@ fn care_for(hopper: Hopper, ideal: Grams, may_zero: Bool) -> Care {
     :empty if hopper.reading().abs() * 10 > ideal => :zero
     :empty if may_zero and hopper.is_due_for_zero() => :zero
     :empty => :feed
-    :settled if is_too_heavy(hopper.reading(), ideal) or hopper.waited == max_wait => :reject
+    :settled if is_too_heavy(hopper.reading(), ideal) or hopper.waited == max_wait => :rework
     :settled if hopper.reading() * 5 < ideal * 2 => :feed
     :settled | :feeding | :settling | :discharging | :zeroing => :leave
   }
@@ -228,7 +228,7 @@ pub fn Ring.tick(edit self, target: Target) {
         hopper.start_zeroing()
         may_zero = false
       }
-      :reject => add_to_total(edit @reworked, hopper.discharge(edit @kimchi))
+      :rework => add_to_total(edit @reworked, hopper.discharge(edit @kimchi))
     }
   }
 }

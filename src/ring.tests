@@ -106,7 +106,7 @@ test "a portion is kept from 40% of the ideal up to twice the ideal" (seed: Int)
 
   smallest_ideal = hopper.reading().div(2, :up)
   expect care_for(hopper, smallest_ideal, may_zero: true) == :leave
-  expect care_for(hopper, smallest_ideal - 0.1, may_zero: true) == :reject
+  expect care_for(hopper, smallest_ideal - 0.1, may_zero: true) == :rework
 }
 
 test "a jam is broken by topping up the lightest of the oldest portions to the aim" (seed: Int) {

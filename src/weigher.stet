@@ -78,7 +78,7 @@ fn Weigher.working_target(self, jar: Jar) -> Target {
   if jar.is_checked { @checkweigher.correct_aim(jar.target) } else { jar.target }
 }
 
-// The measured excess over the label.
+// How far the measured total is over the label.
 pub fn giveaway(fill: Fill, target: Target) -> Grams { fill.measured - target.label }
 
 // Puts the next jar in line, and returns its number. If the client gives a `number` that was

@@ -287,9 +287,9 @@ test "a new shift starts from the jars in line and the kimchi in the hoppers" {
   expect (weigher.signaled, weigher.filled, weigher.missed, weigher.rejected) == (3, 0, 0, 0)
   expect weigher.giveaway == 0 and weigher.short == 0
   expect weigher.ring.fed == in_hoppers and weigher.ring.packed == 0 and weigher.ring.reworked == 0
-  scale = weigher.checkweigher
-  expect (scale.passed, scale.underweight, scale.overweight) == (0, 0, 0) and scale.excess == 0
-  expect trim > 0 and scale.trim_for(jar) == trim
+  Checkweigher { passed, underweight, overweight, excess, .. } = weigher.checkweigher
+  expect (passed, underweight, overweight) == (0, 0, 0) and excess == 0
+  expect trim > 0 and weigher.checkweigher.trim_for(jar) == trim
 
   // The jars keep their numbers, so a repeat from the last shift is still a repeat.
   expect weigher.signal(4) == 4 and weigher.signal(50) == 50 and weigher.signal() == 51
@@ -317,7 +317,7 @@ test "the rules hold whatever the plant does" (
 ) {
   var weigher = Weigher(Ring(size, Kimchi(seed, stickiness)), tick_time * wait_ticks)
   var target = jar, is_checked = false, jars = List<Jar>(), finished = 0, packed: Grams = 0
-  var filled = 0, rejected = 0, short = 0, excess: Grams = 0, in_earlier_shifts = 0
+  var filled = 0, rejected = 0, short = 0, given_away: Grams = 0, in_earlier_shifts = 0
   weigher.target = target
   for step in steps {
     match step {
@@ -346,7 +346,7 @@ test "the rules hold whatever the plant does" (
         rejected = 0
         short = 0
         packed = 0
-        excess = 0
+        given_away = 0
       }
       :run(ticks) => for report in weigher.run_for(tick_time * ticks) {
         expect report.jar == finished + 1 and report.target == jars[finished].target
@@ -366,7 +366,7 @@ test "the rules hold whatever the plant does" (
           expect report.target.label <= fill.measured <= report.target.upper
           packed += fill.actual
           filled += 1
-          excess += fill.measured - report.target.label
+          given_away += fill.measured - report.target.label
           if fill.actual < report.target.label { short += 1 }
         }
       }
@@ -377,7 +377,7 @@ test "the rules hold whatever the plant does" (
     expect weigher.signaled == jars.size - in_earlier_shifts and weigher.filled == filled
     expect weigher.missed == finished - in_earlier_shifts - filled - rejected
     expect weigher.rejected == rejected
-    expect weigher.giveaway == excess and weigher.short == short
+    expect weigher.giveaway == given_away and weigher.short == short
   }
 
   // Every jar gets its answer in the end.
@@ -452,9 +452,9 @@ test "checking gives what a plant would get by correcting the aim by hand" (
 
 // The figures that a plant would add up over its shifts, with weights in tenths of a gram.
 fn Weigher.figures(self) -> List<Int> {
-  scale = @checkweigher
-  [@filled, @missed, @rejected, @short, scale.passed, scale.underweight, scale.overweight]
-    + [@giveaway, scale.excess, @ring.packed, @ring.reworked].map(weight => weight.units)
+  Checkweigher { passed, underweight, overweight, excess, .. } = @checkweigher
+  [@filled, @missed, @rejected, @short, passed, underweight, overweight]
+    + [@giveaway, excess, @ring.packed, @ring.reworked].map(weight => weight.units)
 }
 
 test "handovers change no jar, and the shifts add up to a run that has none" (
