@@ -1,8 +1,8 @@
-const jar = Target { label: 500, aim: 505, upper: 520 }
+import ./target { usual_target }
 
 fn fresh(weight: Grams) -> Portion? { Portion { weight, waited: 0 } }
 fn aged(weight: Grams, waited: Int) -> Portion? { Portion { weight, waited } }
-fn chosen(offers: [Portion?]) -> List<Size> { best(offers, jar)?.hoppers else [] }
+fn chosen(offers: [Portion?]) -> List<Size> { best(offers, usual_target)?.hoppers else [] }
 
 test "the total that's closest to the aim wins, from either side" {
   expect chosen([fresh(300), fresh(210), fresh(204), fresh(207)]) == [0, 2]
@@ -12,9 +12,9 @@ test "the total that's closest to the aim wins, from either side" {
 test "both limits are allowed, and nothing beyond them" {
   expect chosen([fresh(250), fresh(250)]) == [0, 1]
   expect chosen([fresh(260), fresh(260)]) == [0, 1]
-  expect best([fresh(250), fresh(249.9)], jar) is none
-  expect best([fresh(260), fresh(260.1)], jar) is none
-  expect best([], jar) is none
+  expect best([fresh(250), fresh(249.9)], usual_target) is none
+  expect best([fresh(260), fresh(260.1)], usual_target) is none
+  expect best([], usual_target) is none
 }
 
 test "a hopper with nothing on offer is skipped" {

@@ -1,7 +1,7 @@
 // The options and the exit codes. The server's other scenes are in scenes/, by subject.
 import server/scenarios { run_command, wait }
 import ./protocol
-import ./target { Target }
+import ./target { usual_target }
 import ./scenes/helpers { field, send, start_packing, time_jars, with_server }
 
 test "the line moves at 80 jars a minute, times --speed" with scenarios {
@@ -25,7 +25,7 @@ test "a jar waits for two seconds, unless --jar-wait says otherwise" with scenar
 test "--hoppers, --seed and --stickiness set up the ring" with scenarios {
   with_server(["--hoppers", "9", "--seed", "7", "--stickiness", "60"], () => {
     var twin = Weigher(Ring(9, Kimchi(7, stickiness: 60)), jar_wait: 2s)
-    twin.target = Target { label: 500, aim: 505, upper: 520 }
+    twin.target = usual_target
     for _ in 0..100 { _ = twin.tick() }
     _ = twin.signal()
     report = twin.tick() else panic("nothing fits")

@@ -1,25 +1,30 @@
 // Each test gives every field a value of its own, so that no two can be swapped unnoticed.
 import ./kimchi { Kimchi }
 import ./ring { Fill }
+import ./target { usual_target }
 import ./weigher { Miss }
-
-const jar = Target { label: 500, aim: 505, upper: 520 }
 
 test "a fill's line numbers the hoppers from 1" {
   fill = Fill { hoppers: [0, 9, 13], measured: 505.1, actual: 503.4 }
-  expect report_line(Report { jar: 7, target: jar, outcome: :filled(fill) })
+  expect report_line(Report { jar: 7, target: usual_target, outcome: :filled(fill) })
     == "fill jar=7 label=500.0 measured=505.1 giveaway=5.1 actual=503.4 hoppers=1,10,14\n"
 }
 
 test "a checked jar's fill ends with its trim" {
   fill = Fill { hoppers: [0, 9], measured: 505.1, actual: 503.4 }
-  expect report_line(Report { jar: 7, target: jar, outcome: :filled(fill), trim: 2.7 })
+  expect report_line(Report { jar: 7, target: usual_target, outcome: :filled(fill), trim: 2.7 })
     == "fill jar=7 label=500.0 measured=505.1 giveaway=5.1 actual=503.4 hoppers=1,10 trim=2.7\n"
 }
 
 test "a reject's line says why" {
   fill = Fill { hoppers: [0, 9, 13], measured: 505.1, actual: 523.4 }
-  report = Report { jar: 7, target: jar, outcome: :rejected(fill, :overweight), trim: -0.3 }
+  report = Report {
+    jar: 7,
+    target: usual_target,
+    outcome: :rejected(fill, :overweight),
+    trim: -0.3,
+  }
+
   expect report_line(report)
     == "reject jar=7 label=500.0 reason=overweight measured=505.1 actual=523.4 hoppers=1,10,14"
       + " trim=-0.3\n"
@@ -27,14 +32,14 @@ test "a reject's line says why" {
 
 test "a miss's line says what had settled" {
   miss = Miss { reason: :no_combination, settled: 13, available: 1292.9 }
-  expect report_line(Report { jar: 7, target: jar, outcome: :missed(miss) })
+  expect report_line(Report { jar: 7, target: usual_target, outcome: :missed(miss) })
     == "miss jar=7 label=500.0 reason=no_combination settled=13 available=1292.9\n"
 }
 
 // Returns a machine partway through a shift of very sticky kimchi.
 fn busy_weigher() -> Weigher {
   var machine = Weigher(Ring(8, Kimchi(1, stickiness: 40)), jar_wait: 0s)
-  machine.target = jar
+  machine.target = usual_target
   for number in 0..100 {
     machine.is_checking = number >= 60
     _ = machine.signal()

@@ -1,4 +1,4 @@
-const jar = Target { label: 500, aim: 505, upper: 520 }
+import ./target { usual_target }
 
 // Ticks until every hopper has settled with a portion that it keeps.
 fn Ring.rest(edit self, target: Target) {
@@ -12,7 +12,7 @@ fn Ring.rest(edit self, target: Target) {
 
 fn loaded_ring(seed: Int) -> Ring {
   var ring = Ring(14, Kimchi(seed))
-  ring.rest(jar)
+  ring.rest(usual_target)
   ring
 }
 
@@ -26,7 +26,7 @@ test "every hopper gets an uneven portion" (seed: Int) {
 test "a fill empties the chosen hoppers, and the others grow older" (seed: Int) {
   var ring = loaded_ring(seed)
   before = ring.hoppers
-  fill = ring.fill_jar(jar) else panic("nothing fits")
+  fill = ring.fill_jar(usual_target) else panic("nothing fits")
   expect fill.measured == fill.hoppers.sum(index => before[index].reading())
   expect ring.packed == fill.actual
     and ring.fed == ring.packed + ring.reworked + ring.held() + ring.stuck()
@@ -38,13 +38,13 @@ test "a fill empties the chosen hoppers, and the others grow older" (seed: Int) 
     }
   }
 
-  ring.rest(jar)
+  ring.rest(usual_target)
   expect ring.hoppers.all(hopper => hopper.phase is :settled)
 }
 
 test "no jar is filled from hoppers that are still swinging" (seed: Int) {
   var ring = Ring(14, Kimchi(seed))
-  for _ in 0..9 { ring.tick(jar) }
+  for _ in 0..9 { ring.tick(usual_target) }
   expect ring.hoppers.all(hopper => hopper.phase is :settling)
   expect ring.fill_jar(Target { label: 50, aim: 505, upper: 10_000 }) is none
 }
@@ -52,8 +52,8 @@ test "no jar is filled from hoppers that are still swinging" (seed: Int) {
 test "every hopper keeps being used, and its feeder finds its own goal" (seed: u8) {
   var ring = loaded_ring(seed), new_portions = List.filled(14, List<Grams>())
   for round in 0..600 {
-    if ring.fill_jar(jar) is none { ring.break_jam(jar) }
-    ring.rest(jar)
+    if ring.fill_jar(usual_target) is none { ring.break_jam(usual_target) }
+    ring.rest(usual_target)
     for index, hopper in ring.hoppers {
       if round >= 100 and hopper.waited == 0 { new_portions[index].push(hopper.reading()) }
     }
@@ -61,7 +61,7 @@ test "every hopper keeps being used, and its feeder finds its own goal" (seed: u
 
   for index, portions in new_portions {
     expect portions.size > 50
-    goal = feed_goal(ideal_portion(jar), index)
+    goal = feed_goal(ideal_portion(usual_target), index)
     expect (portions.sum().div(portions.size, :half_even) - goal).abs() * 10 < goal
   }
 }
@@ -84,11 +84,11 @@ test "after a change to smaller jars, heavy portions go to rework" (seed: Int) {
 test "a portion that's passed over 30 times goes to rework" {
   var ring = loaded_ring(1)
   for _ in 0..29 { ring.hoppers[3].pass_over() }
-  ring.tick(jar)
+  ring.tick(usual_target)
   expect ring.hoppers[3].phase == :settled
 
   ring.hoppers[3].pass_over()
-  ring.tick(jar)
+  ring.tick(usual_target)
   expect ring.hoppers[3].phase == :discharging
 }
 
@@ -126,7 +126,7 @@ test "a jam is broken by topping up the lightest of the oldest portions to the a
   expect ring.hoppers[lightest].goal == before[lightest].reading() + 10
 
   // While that one is on its way, there's no jam to break.
-  ring.break_jam(jar)
+  ring.break_jam(usual_target)
   expect ring.hoppers.count(hopper => hopper.phase is :feeding) == 1
 }
 
@@ -134,7 +134,7 @@ test "a jam's portion goes to rework as it is, if a top-up would make it too hea
   // These weigh 95.4 g to 150.7 g. The first two lack 60.6 g, and 95.4 + 60.6 is over half the aim.
   smaller = Target { label: 300, aim: 303, upper: 312 }
   var ring = Ring(8, Kimchi(321))
-  ring.rest(jar)
+  ring.rest(usual_target)
   ring.rest(smaller)
   before = ring
 

@@ -1,10 +1,10 @@
 import ./kimchi { Kimchi }
 import ./ring { Ring }
-import ./target { Target }
+import ./target { usual_target }
 
 test "only the latest reports are kept, and a forgotten jar is still never filled again" {
   var state = State { weigher: Weigher(Ring(8, Kimchi(1)), jar_wait: 0s) }, tx = Tx.for_test()
-  state.weigher.target = Target { label: 500, aim: 505, upper: 520 }
+  state.weigher.target = usual_target
   expect state.report(1) is none
   for jar in 1..=10_001 {
     _ = state.weigher.signal(jar)

@@ -1,7 +1,6 @@
 import ./kimchi { Kimchi, Stickiness }
 import ./ring { HopperCount }
-
-const jar = Target { label: 500, aim: 505, upper: 520 }
+import ./target { usual_target }
 
 fn weigher_for(target: Target, seed: Int = 1, jar_wait: Duration = 2s) -> Weigher {
   var weigher = Weigher(Ring(14, Kimchi(seed)), jar_wait)
@@ -19,7 +18,7 @@ fn Weigher.run_for(edit self, time: Duration) -> List<Report> {
 }
 
 test "nothing is released without a signal, and one jar with one" (seed: Int) {
-  var weigher = weigher_for(jar, seed)
+  var weigher = weigher_for(usual_target, seed)
   expect weigher.run_for(5s).is_empty() and weigher.ring.packed == 0
   expect weigher.signal() == 1
   [Report { jar: 1, outcome: :filled(fill), .. }] = weigher.run_for(10s) else panic("not one fill")
@@ -27,15 +26,15 @@ test "nothing is released without a signal, and one jar with one" (seed: Int) {
 }
 
 test "a jar keeps the target that it was signaled with" {
-  var weigher = weigher_for(jar)
+  var weigher = weigher_for(usual_target)
   _ = weigher.signal()
   weigher.target = Target { label: 250, aim: 250, upper: 260 }
   [Report { target, outcome: :filled(fill), .. }] = weigher.run_for(5s) else panic("not one fill")
-  expect target == jar and fill.measured >= 500
+  expect target == usual_target and fill.measured >= 500
 }
 
 test "portions are made for a waiting jar, and only then for a newer target" (seed: Int) {
-  var weigher = weigher_for(jar, seed), undisturbed = weigher_for(jar, seed)
+  var weigher = weigher_for(usual_target, seed), undisturbed = weigher_for(usual_target, seed)
   _ = weigher.signal()
   _ = undisturbed.signal()
   weigher.target = Target { label: 5000, aim: 5050, upper: 5200 }
@@ -48,11 +47,11 @@ test "portions are made for a waiting jar, and only then for a newer target" (se
 }
 
 test "a jar that can't wait for the scales is missed" {
-  var weigher = weigher_for(jar, jar_wait: 100ms)
+  var weigher = weigher_for(usual_target, jar_wait: 100ms)
   _ = weigher.signal()
   expect weigher.run_for(100ms).is_empty()
   miss = Miss { reason: :too_little_settled, settled: 0, available: 0 }
-  expect weigher.run_for(50ms) == [Report { jar: 1, target: jar, outcome: :missed(miss) }]
+  expect weigher.run_for(50ms) == [Report { jar: 1, target: usual_target, outcome: :missed(miss) }]
   expect weigher.run_for(5s).is_empty() and weigher.ring.packed == 0
 }
 
@@ -62,13 +61,13 @@ test "each jar gets its whole wait, counted from when it reaches the chute" {
   for _ in 0..3 { _ = weigher.signal() }
   for number, time_to_arrive in [50ms, 750ms, 750ms] {
     expect weigher.run_for(time_to_arrive + 150ms).is_empty()
-    [Report { jar: missed, outcome: :missed(_), .. }] = weigher.run_for(50ms) else panic("no miss")
-    expect missed == number + 1
+    [Report { jar, outcome: :missed(_), .. }] = weigher.run_for(50ms) else panic("no miss")
+    expect jar == number + 1
   }
 }
 
 test "a jar is missed if there's enough kimchi but nothing fits" {
-  var weigher = weigher_for(jar, jar_wait: 0s)
+  var weigher = weigher_for(usual_target, jar_wait: 0s)
   _ = weigher.run_for(3s)
   weigher.target = Target { label: 300, aim: 300, upper: 300 }
   _ = weigher.signal()
@@ -78,7 +77,7 @@ test "a jar is missed if there's enough kimchi but nothing fits" {
 
 test "a miss blames the scales only if all that has settled is less than the label" (seed: Int) {
   // Stop when only some of the hoppers have settled.
-  var weigher = weigher_for(jar, seed)
+  var weigher = weigher_for(usual_target, seed)
   while weigher.ring.hoppers.count(hopper => hopper.phase is :settled) < 2 { _ = weigher.tick() }
   settled = weigher.ring.hoppers.filter(hopper => hopper.phase is :settled)
   available = settled.sum(hopper => hopper.reading())
@@ -91,7 +90,7 @@ test "a miss blames the scales only if all that has settled is less than the lab
 }
 
 test "giving up the line misses each jar in it, and moves no kimchi" (seed: Int, ticks: u8) {
-  var weigher = weigher_for(jar, seed)
+  var weigher = weigher_for(usual_target, seed)
   for _ in 0..max_waiting_jars { _ = weigher.signal() }
   finished = weigher.run_for(tick_time * ticks).size
   ring = weigher.ring
@@ -101,7 +100,7 @@ test "giving up the line misses each jar in it, and moves no kimchi" (seed: Int,
 
   expect weigher.give_up_line() == List.filled_by(max_waiting_jars - finished, place => Report {
     jar: finished + place + 1,
-    target: jar,
+    target: usual_target,
     outcome: :missed(miss),
   })
 
@@ -110,7 +109,7 @@ test "giving up the line misses each jar in it, and moves no kimchi" (seed: Int,
 }
 
 test "the line has a limit, and moves at 80 jars a minute" {
-  var weigher = weigher_for(jar)
+  var weigher = weigher_for(usual_target)
   _ = weigher.run_for(3s)
   for number in 1..=max_waiting_jars { expect weigher.signal() == number }
   expect weigher.signal() fails :line_full
@@ -134,10 +133,10 @@ fn Weigher.pack(edit self, jars: Size) -> List<Fill> {
 test "at full speed, nearly every jar is filled, close to the aim and with little rework" (
   seed: Int,
 ) {
-  var weigher = weigher_for(jar, seed)
+  var weigher = weigher_for(usual_target, seed)
   fills = weigher.pack(300)
   expect fills.size >= 297
-  expect fills.sum(fill => (fill.measured - jar.aim).abs()).div(fills.size, :up) <= 1
+  expect fills.sum(fill => (fill.measured - usual_target.aim).abs()).div(fills.size, :up) <= 1
   expect weigher.ring.reworked * 20 < weigher.ring.packed
 }
 
@@ -149,7 +148,7 @@ test "even a small ring with narrow limits never jams for good" (seed: Int) {
 
 test "a jam of heavy portions left from larger jars is cleared in time for the jar" {
   var weigher = Weigher(Ring(8, Kimchi(321)), jar_wait: 2s)
-  weigher.target = jar
+  weigher.target = usual_target
   _ = weigher.run_for(5s)
 
   // Any two of the portions that are kept weigh less than 300 g, and any three more than 312 g.
@@ -160,13 +159,13 @@ test "a jam of heavy portions left from larger jars is cleared in time for the j
 
 test "with nothing sticking, a jar gets exactly what was measured" (seed: Int) {
   var weigher = Weigher(Ring(14, Kimchi(seed, stickiness: 0)), jar_wait: 2s)
-  weigher.target = jar
+  weigher.target = usual_target
   expect weigher.pack(100).all(fill => fill.actual == fill.measured)
   expect weigher.short == 0 and weigher.ring.stuck() == 0
 }
 
 test "zeroing holds the skew to a few grams, and short jars are counted" (seed: Int) {
-  var weigher = weigher_for(jar, seed)
+  var weigher = weigher_for(usual_target, seed)
   fills = weigher.pack(400)
   expect weigher.ring.stuck() > 20 and weigher.ring.hoppers.all(hopper => hopper.drops < 25)
   expect 0 < fills.sum(fill => (fill.actual - fill.measured).abs()).div(fills.size, :up) < 3.5
@@ -180,7 +179,7 @@ test "hoppers that are due take turns to be zeroed, and each gets its turn" (
   // With nothing sticking, no scale is ever far enough off to go out of turn.
   var weigher = Weigher(Ring(size, Kimchi(seed, stickiness: 0)), jar_wait: 2s)
   var zeroed = Set<Int>()
-  weigher.target = jar
+  weigher.target = usual_target
   while weigher.finished() < 200 {
     if weigher.waiting.is_empty() { _ = weigher.signal() }
     _ = weigher.tick()
@@ -204,7 +203,7 @@ test "scales that large jars have skewed are zeroed before they weigh small ones
 // Returns a machine whose hoppers have settled, and whose first jar will be 11.8 g short.
 fn sticky_weigher() -> Weigher {
   var weigher = Weigher(Ring(14, Kimchi(1, stickiness: 30)), jar_wait: 2s)
-  weigher.target = jar
+  weigher.target = usual_target
   _ = weigher.run_for(5s)
   weigher
 }
@@ -281,7 +280,7 @@ test "a new shift starts from the jars in line and the kimchi in the hoppers" {
   while weigher.finished() < 47 { _ = weigher.tick() }
   expect weigher.short > 0 and weigher.rejected > 0 and weigher.checkweigher.excess > 0
   in_hoppers = weigher.ring.fed - weigher.ring.packed - weigher.ring.reworked
-  trim = weigher.checkweigher.trim_for(jar)
+  trim = weigher.checkweigher.trim_for(usual_target)
 
   weigher.start_shift()
   expect (weigher.signaled, weigher.filled, weigher.missed, weigher.rejected) == (3, 0, 0, 0)
@@ -289,7 +288,7 @@ test "a new shift starts from the jars in line and the kimchi in the hoppers" {
   expect weigher.ring.fed == in_hoppers and weigher.ring.packed == 0 and weigher.ring.reworked == 0
   Checkweigher { passed, underweight, overweight, excess, .. } = weigher.checkweigher
   expect (passed, underweight, overweight) == (0, 0, 0) and excess == 0
-  expect trim > 0 and weigher.checkweigher.trim_for(jar) == trim
+  expect trim > 0 and weigher.checkweigher.trim_for(usual_target) == trim
 
   // The jars keep their numbers, so a repeat from the last shift is still a repeat.
   expect weigher.signal(4) == 4 and weigher.signal(50) == 50 and weigher.signal() == 51
@@ -316,7 +315,7 @@ test "the rules hold whatever the plant does" (
   steps: List<Step>,
 ) {
   var weigher = Weigher(Ring(size, Kimchi(seed, stickiness)), tick_time * wait_ticks)
-  var target = jar, is_checked = false, jars = List<Jar>(), finished = 0, packed: Grams = 0
+  var target = usual_target, is_checked = false, jars = List<Jar>(), finished = 0, packed: Grams = 0
   var filled = 0, rejected = 0, short = 0, given_away: Grams = 0, in_earlier_shifts = 0
   weigher.target = target
   for step in steps {
@@ -418,7 +417,7 @@ fn HandPlant.tick(edit self, next: Jar) -> Report? {
 
 // With so few labels, a later jar often has the trim's label. Narrow limits cause jams and misses.
 const order_targets: List<Target> = [
-  jar,
+  usual_target,
   Target { label: 500, aim: 525, upper: 580 },
   Target { label: 500, aim: 500.1, upper: 500.3 },
   Target { label: 300, aim: 303, upper: 312 },
