@@ -2,6 +2,7 @@
 import server/scenarios { run_command, wait }
 import ./protocol
 import ./target { usual_target }
+import ./weigher { weigher_for }
 import ./scenes/helpers { field, send, start_packing, time_jars, with_server }
 
 test "the line moves at 80 jars a minute, times --speed" with scenarios {
@@ -24,8 +25,7 @@ test "a jar waits for two seconds, unless --jar-wait says otherwise" with scenar
 
 test "--hoppers, --seed and --stickiness set up the ring" with scenarios {
   with_server(["--hoppers", "9", "--seed", "7", "--stickiness", "60"], () => {
-    var twin = Weigher(Ring(9, Kimchi(7, stickiness: 60)), jar_wait: 2s)
-    twin.target = usual_target
+    var twin = weigher_for(usual_target, seed: 7, size: 9, stickiness: 60)
     for _ in 0..100 { _ = twin.tick() }
     _ = twin.signal()
     report = twin.tick() else panic("nothing fits")

@@ -1,8 +1,7 @@
 // Each test gives every field a value of its own, so that no two can be swapped unnoticed.
-import ./kimchi { Kimchi }
 import ./ring { Fill }
 import ./target { usual_target }
-import ./weigher { Miss }
+import ./weigher { Miss, weigher_for }
 
 test "a fill's line numbers the hoppers from 1" {
   fill = Fill { hoppers: [0, 9, 13], measured: 505.1, actual: 503.4 }
@@ -38,8 +37,7 @@ test "a miss's line says what had settled" {
 
 // Returns a machine partway through a shift of very sticky kimchi.
 fn busy_weigher() -> Weigher {
-  var machine = Weigher(Ring(8, Kimchi(1, stickiness: 40)), jar_wait: 0s)
-  machine.target = usual_target
+  var machine = weigher_for(usual_target, size: 8, stickiness: 40, jar_wait: 0s)
   for number in 0..100 {
     machine.is_checking = number >= 60
     _ = machine.signal()

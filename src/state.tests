@@ -1,10 +1,9 @@
-import ./kimchi { Kimchi }
-import ./ring { Ring }
 import ./target { usual_target }
+import ./weigher { weigher_for }
 
 test "only the latest reports are kept, and a forgotten jar is still never filled again" {
-  var state = State { weigher: Weigher(Ring(8, Kimchi(1)), jar_wait: 0s) }, tx = Tx.for_test()
-  state.weigher.target = usual_target
+  var state = State { weigher: weigher_for(usual_target, size: 8, jar_wait: 0s) }
+  var tx = Tx.for_test()
   expect state.report(1) is none
   for jar in 1..=10_001 {
     _ = state.weigher.signal(jar)

@@ -1,9 +1,16 @@
-import ./kimchi { Kimchi, Stickiness }
+import ./kimchi { Kimchi, Stickiness, usual_stickiness }
 import ./ring { HopperCount }
 import ./target { usual_target }
 
-fn weigher_for(target: Target, seed: Int = 1, jar_wait: Duration = 2s) -> Weigher {
-  var weigher = Weigher(Ring(14, Kimchi(seed)), jar_wait)
+// Returns a machine with empty hoppers. The defaults are those of the server's options.
+pub fn weigher_for(
+  target: Target,
+  seed: Int = 1,
+  size: HopperCount = 14,
+  stickiness: Stickiness = usual_stickiness,
+  jar_wait: Duration = 2s,
+) -> Weigher {
+  var weigher = Weigher(Ring(size, Kimchi(seed, stickiness)), jar_wait)
   weigher.target = target
   weigher
 }
@@ -15,6 +22,31 @@ fn Weigher.run_for(edit self, time: Duration) -> List<Report> {
   }
 
   reports
+}
+
+// Runs until every hopper has settled with a portion that it keeps.
+fn Weigher.settle(edit self) {
+  _ = @tick()
+  while not @ring.hoppers.all(hopper => hopper.phase is :settled) { _ = @tick() }
+}
+
+// Runs until that many more jars are finished. Whenever the line is empty, it signals one.
+fn Weigher.run_jars(edit self, jars: Size, after_tick: fn(Ring) = ignore) -> List<Report> {
+  var reports = List<Report>()
+  while reports.size < jars {
+    if @waiting.is_empty() { _ = @signal() }
+    if @tick() is some(report) { reports.push(report) }
+    after_tick(@ring)
+  }
+
+  reports
+}
+
+fn ignore(_ring: Ring) {}
+
+// What the packed jars got.
+fn fills_in(reports: [Report]) -> List<Fill> {
+  reports.filter_map(report => if report.outcome is :filled(fill) { fill } else { none })
 }
 
 test "nothing is released without a signal, and one jar with one" (seed: Int) {
@@ -117,56 +149,41 @@ test "the line has a limit, and moves at 80 jars a minute" {
   expect weigher.run_for(3s).map(report => report.jar) == [1, 2, 3, 4]
 }
 
-// Signals each jar as soon as the one before it is finished.
-fn Weigher.pack(edit self, jars: Size) -> List<Fill> {
-  var fills = List<Fill>()
-  for _ in 0..jars {
-    _ = @signal()
-    while not @waiting.is_empty() {
-      if @tick()?.outcome is some(:filled(fill)) { fills.push(fill) }
-    }
-  }
-
-  fills
-}
-
 test "at full speed, nearly every jar is filled, close to the aim and with little rework" (
   seed: Int,
 ) {
   var weigher = weigher_for(usual_target, seed)
-  fills = weigher.pack(300)
+  fills = fills_in(weigher.run_jars(300))
   expect fills.size >= 297
   expect fills.sum(fill => (fill.measured - usual_target.aim).abs()).div(fills.size, :up) <= 1
   expect weigher.ring.reworked * 20 < weigher.ring.packed
 }
 
 test "even a small ring with narrow limits never jams for good" (seed: Int) {
-  var weigher = Weigher(Ring(8, Kimchi(seed)), jar_wait: 2m)
-  weigher.target = Target { label: 500, aim: 501, upper: 502 }
-  expect weigher.pack(50).size == 50
+  var weigher =
+    weigher_for(Target { label: 500, aim: 501, upper: 502 }, seed, size: 8, jar_wait: 2m)
+  expect fills_in(weigher.run_jars(50)).size == 50
 }
 
 test "a jam of heavy portions left from larger jars is cleared in time for the jar" {
-  var weigher = Weigher(Ring(8, Kimchi(321)), jar_wait: 2s)
-  weigher.target = usual_target
+  var weigher = weigher_for(usual_target, seed: 321, size: 8)
   _ = weigher.run_for(5s)
 
   // Any two of the portions that are kept weigh less than 300 g, and any three more than 312 g.
   weigher.target = Target { label: 300, aim: 303, upper: 312 }
   _ = weigher.run_for(10s)
-  expect weigher.pack(1).size == 1
+  expect fills_in(weigher.run_jars(1)).size == 1
 }
 
 test "with nothing sticking, a jar gets exactly what was measured" (seed: Int) {
-  var weigher = Weigher(Ring(14, Kimchi(seed, stickiness: 0)), jar_wait: 2s)
-  weigher.target = usual_target
-  expect weigher.pack(100).all(fill => fill.actual == fill.measured)
+  var weigher = weigher_for(usual_target, seed, stickiness: 0)
+  expect fills_in(weigher.run_jars(100)).all(fill => fill.actual == fill.measured)
   expect weigher.short == 0 and weigher.ring.stuck() == 0
 }
 
 test "zeroing holds the skew to a few grams, and short jars are counted" (seed: Int) {
   var weigher = weigher_for(usual_target, seed)
-  fills = weigher.pack(400)
+  fills = fills_in(weigher.run_jars(400))
   expect weigher.ring.stuck() > 20 and weigher.ring.hoppers.all(hopper => hopper.drops < 25)
   expect 0 < fills.sum(fill => (fill.actual - fill.measured).abs()).div(fills.size, :up) < 3.5
   expect weigher.short == fills.count(fill => fill.actual < 500) and weigher.short < 20
@@ -177,39 +194,30 @@ test "hoppers that are due take turns to be zeroed, and each gets its turn" (
   size: HopperCount,
 ) {
   // With nothing sticking, no scale is ever far enough off to go out of turn.
-  var weigher = Weigher(Ring(size, Kimchi(seed, stickiness: 0)), jar_wait: 2s)
-  var zeroed = Set<Int>()
-  weigher.target = usual_target
-  while weigher.finished() < 200 {
-    if weigher.waiting.is_empty() { _ = weigher.signal() }
-    _ = weigher.tick()
-    expect weigher.ring.hoppers.count(hopper => hopper.phase is :zeroing) <= 1
-    if weigher.ring.hoppers.find_where(hopper => hopper.phase is :zeroing) is some(index) {
-      expect weigher.ring.hoppers[index].drops >= 6
+  var weigher = weigher_for(usual_target, seed, size, stickiness: 0), zeroed = Set<Int>()
+  _ = weigher.run_jars(200, after_tick: ring => {
+    expect ring.hoppers.count(hopper => hopper.phase is :zeroing) <= 1
+    if ring.hoppers.find_where(hopper => hopper.phase is :zeroing) is some(index) {
+      expect ring.hoppers[index].drops >= 6
       zeroed.add(index)
     }
-  }
+  })
 
   expect zeroed.size == size
 }
 
 test "scales that large jars have skewed are zeroed before they weigh small ones" (seed: Int) {
   var weigher = weigher_for(Target { label: 5000, aim: 5050, upper: 5200 }, seed)
-  _ = weigher.pack(100)
+  _ = weigher.run_jars(100)
   weigher.target = Target { label: 50, aim: 52, upper: 55 }
-  expect weigher.pack(50).size >= 48
-}
-
-// Returns a machine whose hoppers have settled, and whose first jar will be 11.8 g short.
-fn sticky_weigher() -> Weigher {
-  var weigher = Weigher(Ring(14, Kimchi(1, stickiness: 30)), jar_wait: 2s)
-  weigher.target = usual_target
-  _ = weigher.run_for(5s)
-  weigher
+  expect fills_in(weigher.run_jars(50)).size >= 48
 }
 
 test "a rejected jar's kimchi goes to rework, and the line moves on as after a fill" {
-  var weigher = sticky_weigher(), unchecked = sticky_weigher()
+  // The first jar will be 11.8 g short.
+  var weigher = weigher_for(usual_target, stickiness: 30)
+  weigher.settle()
+  var unchecked = copy weigher
   weigher.is_checking = true
   _ = weigher.signal()
   _ = unchecked.signal()
@@ -226,42 +234,25 @@ test "a rejected jar's kimchi goes to rework, and the line moves on as after a f
 }
 
 test "with room between the limits, sticky jars really average their aim, and few are rejected" {
-  var weigher = Weigher(Ring(14, Kimchi(1, stickiness: 30)), jar_wait: 2s), weights = List<Grams>()
-  weigher.target = Target { label: 500, aim: 525, upper: 580 }
+  var weigher = weigher_for(Target { label: 500, aim: 525, upper: 580 }, stickiness: 30)
   weigher.is_checking = true
-  while weigher.finished() < 3000 {
-    if weigher.waiting.is_empty() { _ = weigher.signal() }
-    if weigher.tick()?.outcome is some(:filled(fill) | :rejected(fill, _)) {
-      weights.push(fill.actual)
-    }
-  }
+  weights = weigher.run_jars(3000).filter_map(report => {
+    if report.outcome is :filled(fill) | :rejected(fill, _) { fill.actual } else { none }
+  })
 
   expect (weights.sum().div(weights.size, :half_even) - 525).abs() <= 1
   expect weigher.rejected < 180 and weigher.short == 0 and weigher.missed == 0
 }
 
-fn Weigher.settle(edit self) {
-  _ = @tick()
-  while not @ring.hoppers.all(hopper => hopper.phase is :settled) { _ = @tick() }
-}
-
-// Signals a jar, and runs until it's finished.
-fn Weigher.run_jar(edit self) -> Report {
-  _ = @signal()
-  loop {
-    if @tick() is some(report) { return report }
-  }
-}
-
 test "after a change to smaller jars, checking leaves few of them underweight" {
-  var weigher = Weigher(Ring(14, Kimchi(1)), jar_wait: 2s), reports = List<Report>()
-  weigher.is_checking = true
   large = Target { label: 5000, aim: 5050, upper: 5200 }
+  var weigher = weigher_for(large), reports = List<Report>()
+  weigher.is_checking = true
   for target in [large, Target { label: 250, aim: 252.5, upper: 260 }] {
     weigher.target = target
     weigher.settle()
     for _ in 0..200 {
-      reports.push(weigher.run_jar())
+      reports.append(weigher.run_jars(1))
       weigher.settle()
     }
   }
@@ -271,13 +262,14 @@ test "after a change to smaller jars, checking leaves few of them underweight" {
 }
 
 test "a new shift starts from the jars in line and the kimchi in the hoppers" {
-  var weigher = sticky_weigher()
+  var weigher = weigher_for(usual_target, stickiness: 30)
+  weigher.settle()
   for number in 0..50 {
     weigher.is_checking = number >= 5
     _ = weigher.signal()
   }
 
-  while weigher.finished() < 47 { _ = weigher.tick() }
+  _ = weigher.run_jars(47)
   expect weigher.short > 0 and weigher.rejected > 0 and weigher.checkweigher.excess > 0
   in_hoppers = weigher.ring.fed - weigher.ring.packed - weigher.ring.reworked
   trim = weigher.checkweigher.trim_for(usual_target)
@@ -314,10 +306,9 @@ test "the rules hold whatever the plant does" (
   wait_ticks: u8,
   steps: List<Step>,
 ) {
-  var weigher = Weigher(Ring(size, Kimchi(seed, stickiness)), tick_time * wait_ticks)
+  var weigher = weigher_for(usual_target, seed, size, stickiness, tick_time * wait_ticks)
   var target = usual_target, is_checked = false, jars = List<Jar>(), finished = 0, packed: Grams = 0
   var filled = 0, rejected = 0, short = 0, given_away: Grams = 0, in_earlier_shifts = 0
-  weigher.target = target
   for step in steps {
     match step {
       :set_target(label, to_aim, to_upper) => {
@@ -432,7 +423,7 @@ test "checking gives what a plant would get by correcting the aim by hand" (
   wait_ticks: u8,
   orders: [Order; 12],
 ) {
-  var weigher = Weigher(Ring(10, Kimchi(seed, stickiness)), tick_time * (wait_ticks % 60))
+  var weigher = weigher_for(usual_target, seed, 10, stickiness, tick_time * (wait_ticks % 60))
   var plant = HandPlant { machine: copy weigher }
   for order in orders {
     target = order_targets[order.target % order_targets.size]
@@ -463,7 +454,7 @@ test "handovers change no jar, and the shifts add up to a run that has none" (
   orders: [Order; 12],
   shift_ticks: u8,
 ) {
-  var weigher = Weigher(Ring(10, Kimchi(seed, stickiness)), tick_time * (wait_ticks % 60))
+  var weigher = weigher_for(usual_target, seed, 10, stickiness, tick_time * (wait_ticks % 60))
   var unbroken = copy weigher, closed = weigher.figures(), ticks = 0
   for order in orders {
     weigher.target = order_targets[order.target % order_targets.size]
@@ -501,11 +492,10 @@ fn promised_rejects(stickiness: Stickiness, target: Str, size: HopperCount) -> (
 // Makes the run that README.md describes, and compares it with the table there.
 fn expect_promised_rejects(stickiness: Stickiness, target: Str, size: HopperCount, seed: Int) {
   [label, aim, upper] = target.words().filter_map(Grams.read) else panic("not a target")
-  var weigher = Weigher(Ring(size, Kimchi(seed, stickiness)), jar_wait: 2s)
-  weigher.target = Target { label, aim, upper }
+  var weigher = weigher_for(Target { label, aim, upper }, seed, size, stickiness)
   weigher.is_checking = true
   weigher.settle()
-  for _ in 0..3000 { _ = weigher.run_jar() }
+  _ = weigher.run_jars(3000)
 
   rejects = (weigher.rejected + 1) / 3  // to the nearest one in 1000
   (least, most) = promised_rejects(stickiness, target, size)
