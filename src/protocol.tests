@@ -17,16 +17,11 @@ test "a checked jar's fill ends with its trim" {
 
 test "a reject's line says why" {
   fill = Fill { hoppers: [0, 9, 13], measured: 505.1, actual: 523.4 }
-  report = Report {
-    jar: 7,
-    target: usual_target,
-    outcome: :rejected(fill, :overweight),
-    trim: -0.3,
-  }
+  report = Report { jar: 7, target: usual_target, outcome: :rejected(fill, :overweight), trim: 0.3 }
 
   expect report_line(report)
     == "reject jar=7 label=500.0 reason=overweight measured=505.1 actual=523.4 hoppers=1,10,14"
-      + " trim=-0.3\n"
+      + " trim=0.3\n"
 }
 
 test "a miss's line says what had settled" {

@@ -387,7 +387,7 @@ type HandPlant {
 fn HandPlant.tick(edit self, next: Jar) -> Report? {
   Jar { target, is_checked } = (@line.first() else next)
   trim = @trims.get(target.label.units) else 0
-  aim = max(target.label, min(target.aim + Grams.units(trim), target.upper))
+  aim = min(target.aim + Grams.units(trim), target.upper)
   @machine.target = if is_checked { Target { ..target, aim } } else { target }
   if @machine.waiting.is_empty() and not @line.is_empty() { _ = @machine.signal() }
 
