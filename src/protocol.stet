@@ -78,7 +78,7 @@ pub fn report_line(report: Report) -> Text {
 pub fn stats_line(machine: Weigher) -> Text {
   "stats signaled={machine.signaled} filled={machine.filled} missed={machine.missed}"
     + " waiting={machine.waiting.size} giveaway={machine.giveaway} short={machine.short}"
-    + " rejected={machine.rejected} shift={machine.shift} next={machine.last_jar + 1}\n"
+    + " rejected={machine.rejected} shift={machine.shift} next={machine.next_number}\n"
 }
 
 pub fn hopper_lines(ring: Ring) -> Text {

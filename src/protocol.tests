@@ -38,7 +38,7 @@ fn busy_weigher() -> Weigher {
     _ = machine.signal()
   }
 
-  while machine.finished() < 95 { _ = machine.tick() }
+  while machine.waiting.size > 5 { _ = machine.tick() }
   machine
 }
 

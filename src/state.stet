@@ -3,7 +3,7 @@
 import shared_state { Queue, SharedState, Tx, Visitor }
 import tasks
 import ./protocol
-import ./weigher { Report, ShiftNumber, Weigher, tick_time }
+import ./weigher { JarNumber, Report, ShiftNumber, Weigher, tick_time }
 
 pub const usual_max_reports = 10_000
 const max_closings = 100
@@ -35,7 +35,9 @@ pub fn new(take weigher: Weigher, max_reports: Size) -> SharedState<State> {
 }
 
 // Returns none if the jar isn't finished, or if it was finished too long ago.
-pub fn State.report(self, jar: Size) -> Report? { @reports.get(jar - (try @reports.first()).jar) }
+pub fn State.report(self, jar: JarNumber) -> Report? {
+  @reports.get(jar - (try @reports.first()).jar)
+}
 
 // Returns none if the shift hasn't ended, or if it ended too long ago.
 fn State.closing(self, shift: ShiftNumber) -> Text? {

@@ -90,9 +90,15 @@ fn hand_over(number: ShiftNumber?) -> Text {
   }
 }
 
-fn last_finished_jar() -> Size { shared_state.read(Shared, state => state.weigher.finished()) }
+fn first_unfinished() -> JarNumber {
+  shared_state.read(Shared, state => state.weigher.first_unfinished())
+}
 
-fn last_signaled_jar() -> Size { shared_state.read(Shared, state => state.weigher.last_jar) }
+fn is_finished(jar: JarNumber) -> Bool { jar < first_unfinished() }
+
+fn is_signaled(jar: JarNumber) -> Bool {
+  jar < shared_state.read(Shared, state => state.weigher.next_number)
+}
 
 // Replies when the jar is finished. If the client leaves first, this sets `has_left`, and the jar
 // still stays in line.
@@ -111,14 +117,14 @@ fn signal_jar(
   }
 
   // No jar joins the line during a shutdown, so that a watcher can tell which report is the last.
-  is_repeat = number is some(repeated) and repeated <= last_signaled_jar()
+  is_repeat = number is some(repeated) and is_signaled(repeated)
   if listener.is_draining() and not is_repeat { fail listener.EndReason.draining }
 
   jar = shared_state.change(Shared, (state, _) => state.weigher.signal(number)) catch refusal {
     return "error {refusal.name}\n"
   }
 
-  if last_finished_jar() < jar and wait_for_jar(edit connection, jar) is :left { has_left = true }
+  if not is_finished(jar) and wait_for_jar(edit connection, jar) is :left { has_left = true }
 
   report = shared_state.read(Shared, state => state.report(jar)) else return "error forgotten\n"
   protocol.report_line(report)
@@ -128,13 +134,11 @@ type Presence = stayed | left
 
 // Waits until the jar is finished, and returns whether the client's close arrived first. A close is
 // only noticed once. This fails if the connection was aborted.
-fn wait_for_jar(edit connection: listener.Connection, jar: Size) -> Presence {
+fn wait_for_jar(edit connection: listener.Connection, jar: JarNumber) -> Presence {
   connection.flush()
   key = jar_finished.derive(jar)
-  first_event = connection.wait_for(key, forever, () => last_finished_jar() >= jar)
-  if not key.wait_until(forever, () => last_finished_jar() >= jar) {
-    fail listener.EndReason.draining
-  }
+  first_event = connection.wait_for(key, forever, () => is_finished(jar))
+  if not key.wait_until(forever, () => is_finished(jar)) { fail listener.EndReason.draining }
 
   // The first wait may have missed a close that came just before the jar, or an abort after one.
   last_look = connection.wait_for(key, 0s, () => false)
@@ -145,34 +149,34 @@ fn wait_for_jar(edit connection: listener.Connection, jar: Size) -> Presence {
 // Sends every report from now on. A watcher keeps only its place among the saved reports, so a slow
 // one takes no memory and holds nobody up.
 fn watch(edit connection: listener.Connection) {
-  var sent: Size = last_finished_jar()
-  connection.send("watching next={sent + 1}\n")
+  var next = first_unfinished()
+  connection.send("watching next={next}\n")
   connection.idle_timeout = forever  // TCP keepalive drops a watcher that has gone.
   loop {
     // A watcher isn't marked as idle, since a shutdown would then drop it while jars still finish.
     line = connection.read_line_or(
       max_line_size,
       jar_finished,
-      () => last_finished_jar() > sent or is_last_jar(sent),
+      () => is_finished(next) or will_never_come(next),
     )
     if line is not none { return connection.send("error bad_command\n") }
-    if is_last_jar(sent) { return }
+    if will_never_come(next) { return }
 
     // A shutdown misses all its jars at once, and hasn't time to write each report by itself.
     var lines = ""
-    for _ in 0..min(last_finished_jar() - sent, max_waiting_jars) {
-      sent += 1
-      report = shared_state.read(Shared, state => state.report(sent))
+    for _ in 0..min(first_unfinished() - next, max_waiting_jars) {
+      report = shared_state.read(Shared, state => state.report(next))
         else return connection.send(lines + "error forgotten\n")
       lines.add(protocol.report_line(report))
+      next += 1
     }
 
     connection.send(lines)
   }
 }
 
-// Returns true if the server is shutting down, and no jar comes after this one.
-fn is_last_jar(jar: Size) -> Bool { listener.is_draining() and jar == last_signaled_jar() }
+// Returns true if the server is shutting down, and this jar didn't join the line in time.
+fn will_never_come(jar: JarNumber) -> Bool { listener.is_draining() and not is_signaled(jar) }
 
 // Waits for a shutdown, and then sees that every jar is reported before the connections are cut
 // off.

@@ -17,9 +17,9 @@ pub type MissReason =
 pub data Miss { reason: MissReason, settled: Size, available: Grams }
 pub type Outcome = filled(Fill) | rejected(Fill, RejectReason) | missed(Miss)
 
-// Jars are numbered in the order of their signals.
+// Jars are numbered in the order of their signals. These two have no upper limit, so that a
+// client's number that's far too large is still refused as out of order.
 pub type JarNumber = Int where it >= 1
-
 pub type ShiftNumber = Int where it >= 1
 
 // A jar keeps the settings that it was signaled with.
@@ -27,7 +27,7 @@ pub data Jar { target: Target, is_checked: Bool }
 
 // What became of one ready signal.
 pub data Report {
-  jar: Size,
+  jar: JarNumber,
   target: Target,  // as it was signaled
   outcome: Outcome,
   trim: Grams? = none,  // what a checked jar was filled with, if it got kimchi
@@ -44,8 +44,8 @@ pub type Weigher {
   pub readonly waiting: List<Jar> = [],  // in order
   conveyor_ticks: Size = 0,  // until the next jar can be under the chute
   stood_for: Duration = 0s,  // how long the first jar has been there
-  pub readonly last_jar: Size = 0,  // the number of the latest jar to join the line
-  pub readonly shift: Size = 1,  // the number of the open shift
+  pub readonly next_number: JarNumber = 1,  // for the next jar to join the line
+  pub readonly shift: ShiftNumber = 1,  // the one that's open
 
   // These count for the current shift.
   pub readonly signaled: Size = 0,  // includes the jars that were waiting when it began
@@ -57,7 +57,7 @@ pub type Weigher {
 }
   // Each signal is filled, missed, rejected or waiting, and only one of those.
   claim @signaled == @filled + @missed + @rejected + @waiting.size
-  claim @signaled <= @last_jar and @shift >= 1
+  claim @signaled < @next_number
   claim @short <= @filled and @checkweigher.passed <= @filled
   claim @rejected == @checkweigher.underweight + @checkweigher.overweight
 
@@ -67,8 +67,8 @@ pub type Weigher {
 
 pub fn Weigher.new(take ring: Ring, jar_wait: Duration) -> Weigher { Weigher { ring, jar_wait } }
 
-// The jars up to this number have been filled, missed or rejected.
-pub fn Weigher.finished(self) -> Size { @last_jar - @waiting.size }
+// The jars before this one have been filled, missed or rejected.
+pub fn Weigher.first_unfinished(self) -> JarNumber { @next_number - @waiting.size }
 
 // What a signal would put in line now, or none if there's no target.
 fn Weigher.next_jar(self) -> Jar? { Jar { target: try @target, is_checked: @is_checking } }
@@ -83,20 +83,20 @@ pub fn giveaway(fill: Fill, target: Target) -> Grams { fill.measured - target.la
 
 // Puts the next jar in line, and returns its number. If the client gives a `number` that was
 // already signaled, that's a repeat, and it changes nothing.
-pub fn Weigher.signal(edit self, number: JarNumber? = none) -> Size fails Refusal {
+pub fn Weigher.signal(edit self, number: JarNumber? = none) -> JarNumber fails Refusal {
   claim identical(self, Weigher {
     ..old self,
     waiting: @waiting,
-    last_jar: @last_jar,
+    next_number: @next_number,
     signaled: @signaled,
   })
 
   claim if number is some(jar) and succeeds { result == jar }
-  claim if number is some(jar) and jar <= old @last_jar {
+  claim if number is some(jar) and jar < old @next_number {
     succeeds and identical(self, old self)
   } else if succeeds {
-    result == old @last_jar + 1
-      and @last_jar == result
+    result == old @next_number
+      and @next_number == result + 1
       and old @target is some(target)
       and @waiting == old @waiting + [Jar { target, is_checked: @is_checking }]
   } else {
@@ -104,9 +104,9 @@ pub fn Weigher.signal(edit self, number: JarNumber? = none) -> Size fails Refusa
   }
 
   // A new jar is refused only for a reason that's true.
-  claim if number is some(jar) and jar > old @last_jar + 1 {
+  claim if number is some(jar) and jar > old @next_number {
     fails :out_of_order
-  } else if number is none or number == old @last_jar + 1 {
+  } else if number is none or number == old @next_number {
     if old @target is none {
       fails :no_target
     } else if old @waiting.size >= 100 {
@@ -117,16 +117,17 @@ pub fn Weigher.signal(edit self, number: JarNumber? = none) -> Size fails Refusa
   }
 
   if number is some(jar) {
-    if jar <= @last_jar { return jar }
-    if jar > @last_jar + 1 { fail Refusal.out_of_order }
+    if jar < @next_number { return jar }
+    if jar > @next_number { fail Refusal.out_of_order }
   }
 
   next = @next_jar() else fail Refusal.no_target
   if @waiting.size >= max_waiting_jars { fail Refusal.line_full }
   @waiting.push(next)
   @signaled += 1
-  @last_jar += 1
-  @last_jar
+  jar = @next_number
+  @next_number = jar.checked_add(1) else total_is_too_large()
+  jar
 }
 
 // Moves on by one tick, and returns a report if that finished a jar.
@@ -135,17 +136,17 @@ pub fn Weigher.tick(edit self) -> Report? {
   // is at most 25 calls deep.
   claim never panics except [total_is_too_large, "deep recursion"]
   claim terminates
-  claim @signaled == old @signaled and @target == old @target and @jar_wait == old @jar_wait
-  claim @is_checking == old @is_checking and @last_jar == old @last_jar and @shift == old @shift
+  claim @signaled == old @signaled and @next_number == old @next_number and @shift == old @shift
+  claim @target == old @target and @is_checking == old @is_checking and @jar_wait == old @jar_wait
 
   // A report is for the first jar in line, which then leaves it for good.
   claim match result {
-    some(report) => report.jar == (old self).finished() + 1
-      and @finished() == report.jar
+    some(report) => report.jar == (old self).first_unfinished()
+      and @first_unfinished() == report.jar + 1
       and (old @waiting).first() is some(jar)
       and report.target == jar.target
       and old @waiting == [jar] + @waiting
-    none => @finished() == (old self).finished() and @waiting == old @waiting
+    none => @first_unfinished() == (old self).first_unfinished() and @waiting == old @waiting
   }
 
   // Nothing is packed except by a fill that's reported, and that's within its own jar's limits.
@@ -284,7 +285,7 @@ pub fn Weigher.give_up_line(edit self) -> List<Report> {
   // Each jar leaves the line with one report of its own, which describes the ring as it is.
   claim @waiting.is_empty() and result.size == old @waiting.size
   claim every place, report in result {
-    report.jar == (old self).finished() + place + 1
+    report.jar == (old self).first_unfinished() + place
       and report.target == (old @waiting)[place].target
       and report.outcome is :missed(miss)
       and miss.reason is :shutdown
@@ -295,7 +296,7 @@ pub fn Weigher.give_up_line(edit self) -> List<Report> {
   // No kimchi moves, and each jar is counted as missed.
   claim identical(@ring, old @ring) and @missed == old @missed + result.size
   claim @signaled == old @signaled and @giveaway == old @giveaway and @short == old @short
-  claim identical(@checkweigher, old @checkweigher) and @last_jar == old @last_jar
+  claim identical(@checkweigher, old @checkweigher) and @next_number == old @next_number
   claim @shift == old @shift
 
   var reports = List<Report>()
@@ -320,14 +321,14 @@ pub fn Weigher.start_shift(edit self) {
   claim @signaled == old @waiting.size and @ring.fed == (old @ring).held() + (old @ring).stuck()
 
   // No jar loses its place, its wait or its number, and all that decides its portions stays.
-  claim @waiting == old @waiting and @last_jar == old @last_jar
+  claim @waiting == old @waiting and @next_number == old @next_number
   claim @conveyor_ticks == old @conveyor_ticks and @stood_for == old @stood_for
   claim @target == old @target and @is_checking == old @is_checking and @jar_wait == old @jar_wait
   claim @checkweigher.trim == old @checkweigher.trim
   claim @checkweigher.trim_label == old @checkweigher.trim_label
   claim ring.has_same_kimchi(@ring, old @ring)
 
-  @shift += 1
+  @shift = @shift.checked_add(1) else total_is_too_large()
   @ring.start_shift()
   @checkweigher.start_shift()
   @signaled = @waiting.size
@@ -343,6 +344,7 @@ fn Weigher.finish_jar(edit self, take at_chute: Outcome) -> Report {
   require not @waiting.is_empty()
   proved require at_chute is :filled(_) | :missed(_)
 
+  jar = @first_unfinished()
   Jar { target, is_checked } = @waiting.remove(0)
   var outcome = at_chute, trim: Grams? = none
   if is_checked and at_chute is :filled(fill) {
@@ -365,7 +367,7 @@ fn Weigher.finish_jar(edit self, take at_chute: Outcome) -> Report {
 
   @conveyor_ticks = jar_change_ticks
   @stood_for = 0s
-  Report { jar: @finished(), target, outcome, trim }
+  Report { jar, target, outcome, trim }
 }
 
 spec fn has_same_limits(a: Target, b: Target) -> Bool { a.label == b.label and a.upper == b.upper }

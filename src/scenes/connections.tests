@@ -19,6 +19,12 @@ test "a command has at most 256 bytes" with scenarios {
   })
 }
 
+test "the largest number is out of order, and isn't a bad line" with scenarios {
+  with_server(() => {
+    expect send("a", "{each("ready", "reset")} {Int.max_value()}\n") == "error out_of_order\n"
+  })
+}
+
 test "a bad line closes the connection" with scenarios {
   with_server(() => {
     expect send_last("a", each("eat kimchi\ntarget\n", "x".repeat(1000))) == "error bad_command\n"
