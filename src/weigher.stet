@@ -269,10 +269,10 @@ pub fn Weigher.tick(edit self) -> Report? {
   if @conveyor_ticks > 0 { @conveyor_ticks -= 1 }
   if @conveyor_ticks > 0 or @waiting.is_empty() { return none }
 
-  if @ring.fill_jar(target) is some(fill) { return @finish_jar(:filled(fill)) }
+  if @ring.fill_jar(target) is some(fill) { return @finish_jar(:kimchi(fill)) }
   miss = explain_miss(@ring, target)
   @ring.break_jam(target)
-  if @stood_for >= @jar_wait { return @finish_jar(:missed(miss)) }
+  if @stood_for >= @jar_wait { return @finish_jar(:nothing(miss)) }
   @stood_for += tick_time
   none
 }
@@ -302,7 +302,7 @@ pub fn Weigher.give_up_line(edit self) -> List<Report> {
   var reports = List<Report>()
   while @waiting.first() is some(jar) {
     miss = Miss { ..explain_miss(@ring, jar.target), reason: :shutdown }
-    reports.push(@finish_jar(:missed(miss)))
+    reports.push(@finish_jar(:nothing(miss)))
   }
 
   reports
@@ -339,17 +339,26 @@ pub fn Weigher.start_shift(edit self) {
   @short = 0
 }
 
-// Takes the first jar out of the line. If it was filled, the checkweigher may still reject it.
-fn Weigher.finish_jar(edit self, take at_chute: Outcome) -> Report {
+// What a jar got from the chute, before the checkweigher has seen it.
+type Delivery = kimchi(Fill) | nothing(Miss)
+
+// Takes the first jar out of the line, decides what becomes of it, and counts that.
+fn Weigher.finish_jar(edit self, take delivery: Delivery) -> Report {
   require not @waiting.is_empty()
-  proved require at_chute is :filled(_) | :missed(_)
 
   jar = @first_unfinished()
   Jar { target, is_checked } = @waiting.remove(0)
-  var outcome = at_chute, trim: Grams? = none
-  if is_checked and at_chute is :filled(fill) {
-    trim = @checkweigher.trim_for(target)
-    if @checkweigher.weigh(fill, target) is some(reason) { outcome = :rejected(fill, reason) }
+  var trim: Grams? = none
+  outcome: Outcome = match take delivery {
+    :kimchi(fill) if is_checked => {
+      trim = @checkweigher.trim_for(target)
+      match @checkweigher.weigh(fill, target) {
+        some(reason) => :rejected(fill, reason)
+        none => :filled(fill)
+      }
+    }
+    :kimchi(fill) => :filled(fill)
+    :nothing(miss) => :missed(miss)
   }
 
   match outcome {
