@@ -1,5 +1,7 @@
 // The whole machine: a ring of hoppers, and the line of jars below it. It moves only by `tick`, so
 // a seed and the same commands at the same ticks give the same run.
+part weigher_rules
+
 import ./checkweigher { Checkweigher, RejectReason }
 import ./hopper { Hopper }
 import ./ring { Fill, Ring }
@@ -136,121 +138,24 @@ pub fn Weigher.tick(edit self) -> Report? {
   // is at most 25 calls deep.
   claim never panics except [total_is_too_large, "deep recursion"]
   claim terminates
-  claim @signaled == old @signaled and @next_number == old @next_number and @shift == old @shift
-  claim @target == old @target and @is_checking == old @is_checking and @jar_wait == old @jar_wait
 
-  // A report is for the first jar in line, which then leaves it for good.
-  claim match result {
-    some(report) => report.jar == (old self).first_unfinished()
-      and @first_unfinished() == report.jar + 1
-      and (old @waiting).first() is some(jar)
-      and report.target == jar.target
-      and old @waiting == [jar] + @waiting
-    none => @first_unfinished() == (old self).first_unfinished() and @waiting == old @waiting
-  }
+  // These are spelled out in weigher_rules.stet.
+  claim keeps_settings(old self, self)
+  claim moves_line(old self, self, result)
+  claim keeps_time(old self, self, result)
+  claim keeps_books(old self, self, result)
+  claim learns_from_checked_jar(old self, self, result)
+  claim if result is some(report) { respects_limits(report, is_first_checked(old self)) }
 
-  // Nothing is packed except by a fill that's reported, and that's within its own jar's limits.
-  claim if result is some(report) and report.outcome is :filled(fill) {
-    report.target.label <= fill.measured <= report.target.upper
-      and @ring.packed == old @ring.packed + fill.actual
-  } else {
-    @ring.packed == old @ring.packed
-  }
-
-  // A checked jar is packed only if what's really in it is within its limits, and no other jar is
-  // rejected. Whatever the trim, even a rejected jar measured within them.
-  spec is_checked = old @waiting.size > 0 and (old @waiting)[0].is_checked
-  claim if result is some(Report { target, outcome, .. }) {
-    match outcome {
-      :filled(fill) => if is_checked { target.label <= fill.actual <= target.upper }
-      :rejected(fill, reason) => is_checked
-        and target.label <= fill.measured <= target.upper
-        and match reason {
-          :underweight => fill.actual < target.label
-          :overweight => fill.actual > target.upper
-        }
-      :missed(_) => true
-    }
-  }
-
-  // A rejected jar's kimchi goes to rework, once, and no other jar's does.
-  claim if result?.outcome is some(:rejected(fill, _)) {
-    Ring.rework_jar.calls.size == 1
-      and every Ring.rework_jar(_, tipped) returned _ { tipped == fill }
-  } else {
-    Ring.rework_jar never called
-  }
-
-  // The checkweigher takes in each checked jar that got kimchi, and nothing else. That jar's report
-  // shows the trim that it was filled with.
-  claim if is_checked
-      and result is some(report)
-      and report.outcome is :filled(fill) | :rejected(fill, _) {
-    checkweigher.has_counted(old @checkweigher, @checkweigher, fill, report.target)
-      and checkweigher.has_learned(old @checkweigher, @checkweigher, fill, report.target)
-      and report.trim is some(trim)
-      and trim.units == checkweigher.trim_of(old @checkweigher, report.target)
-  } else {
-    identical(@checkweigher, old @checkweigher) and result?.trim is none
-  }
-
-  // A jar gets what the ring chose for its target, and is missed only if the ring found nothing.
-  // The miss then describes the ring that was searched.
-  claim Ring.fill_jar.calls.size <= 1
-  claim if result is some(report) {
-    match report.outcome {
-      :filled(fill) | :rejected(fill, _) => any Ring.fill_jar(target: used) returned chosen {
-        has_same_limits(used, report.target) and chosen == fill
-      }
-      :missed(miss) => any Ring.fill_jar(searched, used) returned chosen {
-        has_same_limits(used, report.target)
-          and chosen is none
-          and is_true_of(miss, searched.hoppers, used)
-      }
-    }
-  }
-
-  // The ring is searched on every tick that a jar is under the chute, and what it finds is
-  // reported.
-  spec is_under_chute = old @waiting.size > 0 and old @conveyor_ticks <= 1
-  claim Ring.fill_jar.calls.size == if is_under_chute { 1 } else { 0 }
-  claim every Ring.fill_jar(_, _) returned chosen {
-    if chosen is not none { result is not none }
-  }
-
-  // If it finds nothing, the ring gets a chance to clear a jam.
-  claim after Ring.fill_jar(_, _) returned none { Ring.break_jam called }
-
-  // A jar is missed only once it has stood for its whole wait, and it stands no longer than that.
-  claim if result?.outcome is some(:missed(_)) { old @stood_for >= @jar_wait }
-  claim if is_under_chute and result is none {
-    old @stood_for < @jar_wait and @stood_for == old @stood_for + 50ms
-  } else {
-    @stood_for == 0s
-  }
-
-  // The next jar arrives 15 ticks after the last one left.
-  spec is_running = old @waiting.size > 0 or (old @target) is not none
-  claim if is_running {
-    @conveyor_ticks == if result is none { max(old @conveyor_ticks - 1, 0) } else { 15 }
-  }
-
-  // The counts that `stats` shows take in each report once.
-  claim if result is some(report) and report.outcome is :filled(fill) {
-    @filled == old @filled + 1
-      and @giveaway == old @giveaway + fill.measured - report.target.label
-      and @short == old @short + if fill.actual < report.target.label { 1 } else { 0 }
-  } else {
-    @filled == old @filled and @giveaway == old @giveaway and @short == old @short
-  }
-
-  // Portions are made and chosen for the first waiting jar, or for the current settings if no jar
-  // waits.
+  // Portions are made and chosen for one target, and none is meant to be too heavy to keep.
   spec wanted = target_to_run(old self)
-  claim Ring.tick.calls.size == if is_running { 1 } else { 0 }
+  claim Ring.tick.calls.size == if is_running(old self) { 1 } else { 0 }
   claim before Ring.tick(_, used) { used == wanted }
   claim before Ring.fill_jar(_, used) { used == wanted }
-  claim before Ring.break_jam(_, used) { used == wanted and Ring.fill_jar returned none }
+  claim before Ring.break_jam(_, used) { used == wanted }
+  claim before Hopper.start_feeding(_, goal) {
+    wanted is some(used) and not ring.is_too_heavy(goal, ring.ideal_portion(used))
+  }
 
   // No jar is aimed lower than the aim that was set for it, whatever came before it.
   spec as_set = (old @waiting).first()?.target else old @target
@@ -258,9 +163,19 @@ pub fn Weigher.tick(edit self) -> Report? {
   claim before Ring.fill_jar(_, used) { as_set is some(set) and used.aim >= set.aim }
   claim before Ring.break_jam(_, used) { as_set is some(set) and used.aim >= set.aim }
 
-  // No feeder aims for a portion that would only go to rework.
-  claim before Hopper.start_feeding(_, goal) {
-    wanted is some(used) and not ring.is_too_heavy(goal, ring.ideal_portion(used))
+  // The ring is searched on every tick that a jar is under the chute. If nothing is found, and only
+  // then, the ring gets a chance to clear a jam.
+  claim Ring.fill_jar.calls.size == if is_under_chute(old self) { 1 } else { 0 }
+  claim every Ring.fill_jar(searched, _) returned found { reports_search(result, searched, found) }
+  claim after Ring.fill_jar(_, _) returned none { Ring.break_jam called }
+  claim before Ring.break_jam(_, _) { Ring.fill_jar returned none }
+
+  // A rejected jar's kimchi goes to rework, once, and no other jar's does.
+  claim if result?.outcome is some(:rejected(fill, _)) {
+    Ring.rework_jar.calls.size == 1
+      and every Ring.rework_jar(_, tipped) returned _ { tipped == fill }
+  } else {
+    Ring.rework_jar never called
   }
 
   // The machine stands still until it has a target.
@@ -377,35 +292,6 @@ fn Weigher.finish_jar(edit self, take delivery: Delivery) -> Report {
   @conveyor_ticks = jar_change_ticks
   @stood_for = 0s
   Report { jar, target, outcome, trim }
-}
-
-spec fn has_same_limits(a: Target, b: Target) -> Bool { a.label == b.label and a.upper == b.upper }
-
-// A checked jar's aim has the latest trim for its label added, up to its upper limit.
-spec fn target_to_run(machine: Weigher) -> Target? {
-  first = machine.waiting.first()
-  target = try (first?.target else machine.target)
-  if not (first?.is_checked else machine.is_checking) { return target }
-
-  aim = target.aim.units + checkweigher.trim_of(machine.checkweigher, target)
-  Target { ..target, aim: Grams.units(min(aim, target.upper.units)) }
-}
-
-// What the settled hoppers' scales add up to, in tenths of a gram.
-spec fn settled_weight(hoppers: [Hopper]) -> Int {
-  hoppers.sum(hopper => if hopper.phase is :settled { hopper.reading().units } else { 0 })
-}
-
-spec fn describes(miss: Miss, hoppers: [Hopper]) -> Bool {
-  miss.settled == hoppers.count(hopper => hopper.phase is :settled)
-    and miss.available.units == settled_weight(hoppers)
-}
-
-// What a miss has to say when nothing fits.
-spec fn is_true_of(miss: Miss, hoppers: [Hopper], target: Target) -> Bool {
-  is_too_little = settled_weight(hoppers) < target.label.units
-  describes(miss, hoppers)
-    and miss.reason == if is_too_little { :too_little_settled } else { :no_combination }
 }
 
 fn explain_miss(ring: Ring, target: Target) -> Miss {
