@@ -7,6 +7,7 @@ import tasks
 import server/listener
 import ./kimchi { Kimchi, Stickiness, usual_stickiness }
 import ./ring { HopperCount, Ring }
+import ./shutdown
 import ./state { Shared, Speed, State }
 import ./talk
 import ./weigher { Weigher }
@@ -39,7 +40,7 @@ pub fn serve(connections: listener.Options, max_reports: Size) {
       talk.handle_connection,
       talk.send_goodbye,
       background: () => {
-        _ = tasks.all(() => state.run_machine(options.speed), talk.wind_down_at_shutdown)
+        _ = tasks.all(() => state.run_machine(options.speed), shutdown.wind_down)
       },
     )
     if not has_listened { tasks.quit(1) }

@@ -4,19 +4,16 @@ import shared_state
 import tasks
 import server/listener
 import ./protocol
+import ./shutdown
 import ./state { Shared, State, jar_finished }
 import ./target { Grams, Target }
 import ./weigher { JarNumber, ShiftNumber, Weigher, max_waiting_jars }
 
 const max_line_size = 256
 
-// How long the jars in line have to finish after SIGTERM, in real time.
-const shutdown_grace = 3s
-const shutdown_began = tasks.Notify.new()
-
 pub const options: listener.Options = listener.Options {
   files_per_connection: 0,
-  shutdown_timeout: shutdown_grace + 1.4s,  // The listener cuts connections off 0.6 s before this.
+  shutdown_timeout: shutdown.timeout,
   limits: tasks.Limits { cpu: :per_slice(10s), memory: 1 << 20 },
 }
 
@@ -57,7 +54,7 @@ pub fn handle_connection(edit connection: listener.Connection) {
 fn read_next_line(edit connection: listener.Connection) -> List<u8> {
   connection.mark_idle()
   _ = connection.peek(1)  // This takes in what has arrived, so that a whole line is still answered.
-  connection.read_line_or(max_line_size, shutdown_began, listener.is_draining)
+  connection.read_line_or(max_line_size, shutdown.began, listener.is_draining)
     else fail listener.EndReason.draining
 }
 
@@ -177,21 +174,6 @@ fn watch(edit connection: listener.Connection) {
 
 // Returns true if the server is shutting down, and this jar didn't join the line in time.
 fn will_never_come(jar: JarNumber) -> Bool { listener.is_draining() and not is_signaled(jar) }
-
-// Waits for a shutdown, and then sees that every jar is reported before the connections are cut
-// off.
-pub fn wind_down_at_shutdown() {
-  while not listener.is_draining() {
-    if tasks.sleep(50ms) is not :woke { return }
-  }
-
-  // The listener would wait for watchers and half-sent lines, even if no jar were in line.
-  jar_finished.wake_all()
-  shutdown_began.wake_all()
-  if tasks.sleep(shutdown_grace) is :woke {
-    shared_state.change(Shared, (state, tx) => state.give_up_line(edit tx))
-  }
-}
 
 // The listener calls this whenever a connection ends, unless handle_connection returned normally.
 pub fn send_goodbye(socket: net.Conn, reason: listener.EndReason) {
