@@ -1,7 +1,7 @@
 // The lines that clients send and receive. README.md describes them.
 import ./ring { Fill, Ring }
 import ./target { Grams, Target }
-import ./weigher { JarNumber, Report, ShiftNumber, Weigher }
+import ./weigher { JarNumber, Refusal, Report, ShiftNumber, Weigher }
 
 pub type Command =
   | show_target
@@ -42,6 +42,27 @@ pub fn parse_command(line: [u8]) -> Command? {
     else => none
   }
 }
+
+// What an `error` line can say. Clients see these names.
+pub type ErrorCode =
+  | no_target
+  | bad_target
+  | out_of_order
+  | line_full
+  | forgotten
+  | bad_command
+  | client_left
+  | too_many_clients
+
+pub table error_for(refusal: Refusal) -> ErrorCode {
+  :no_target    => :no_target
+  :line_full    => :line_full
+  :out_of_order => :out_of_order
+}
+
+pub fn error_line(error: ErrorCode) -> Text { "error {error.name}\n" }
+
+pub fn watching_line(next: JarNumber) -> Text { "watching next={next}\n" }
 
 pub fn target_line(target: Target) -> Text {
   "target label={target.label} aim={target.aim} upper={target.upper}\n"

@@ -2,7 +2,7 @@
 // state stays as it was and the other connections carry on.
 import shared_state { Queue, SharedState, Tx, Visitor }
 import tasks
-import ./protocol
+import ./protocol { ErrorCode }
 import ./weigher { JarNumber, Report, ShiftNumber, Weigher, tick_time }
 
 pub const usual_max_reports = 10_000
@@ -26,8 +26,6 @@ pub type State {
   closings: Frozen<List<Frozen<Text>>> = Frozen.of([]),
 }
 
-pub type ResetRefusal = forgotten | out_of_order
-
 fn State.visit_tables(edit self, edit visitor: Visitor) { @reports.visit(edit visitor) }
 
 pub fn new(take weigher: Weigher, max_reports: Size) -> SharedState<State> {
@@ -47,7 +45,7 @@ fn State.closing(self, shift: ShiftNumber) -> Text? {
 
 // Ends the open shift, and returns its closing lines. If the client gives the `number` of a shift
 // that has already ended, that's a repeat, and it changes nothing.
-pub fn State.end_shift(edit self, number: ShiftNumber?) -> Text fails ResetRefusal {
+pub fn State.end_shift(edit self, number: ShiftNumber?) -> Text fails ErrorCode {
   spec open = old @weigher.shift
   claim if number is none or number == open {
     succeeds and @weigher.shift == open + 1
@@ -85,8 +83,8 @@ pub fn State.end_shift(edit self, number: ShiftNumber?) -> Text fails ResetRefus
   }
 
   if number is some(shift) {
-    if shift < @weigher.shift { return @closing(shift) else fail ResetRefusal.forgotten }
-    if shift > @weigher.shift { fail ResetRefusal.out_of_order }
+    if shift < @weigher.shift { return @closing(shift) else fail ErrorCode.forgotten }
+    if shift > @weigher.shift { fail ErrorCode.out_of_order }
   }
 
   closing = protocol.closing_lines(@weigher)

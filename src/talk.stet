@@ -3,7 +3,7 @@ import net
 import shared_state
 import tasks
 import server/listener
-import ./protocol
+import ./protocol { error_line }
 import ./shutdown
 import ./state { Shared, State, jar_finished }
 import ./target { Grams, Target }
@@ -30,8 +30,8 @@ pub fn handle_connection(edit connection: listener.Connection) {
     line = read_next_line(edit connection)
 
     // A bad line closes the connection, since the client may be speaking some other protocol.
-    command = protocol.parse_command(line) else return connection.send("error bad_command\n")
-    if has_left and command.is_change() { return connection.send("error client_left\n") }
+    command = protocol.parse_command(line) else return connection.send(error_line(:bad_command))
+    if has_left and command.is_change() { return connection.send(error_line(:client_left)) }
 
     reply = match command {
       :show_target => show_target()
@@ -59,12 +59,13 @@ fn read_next_line(edit connection: listener.Connection) -> List<u8> {
 }
 
 fn show_target() -> Text {
-  target = shared_state.read(Shared, state => state.weigher.target) else return "error no_target\n"
+  target =
+    shared_state.read(Shared, state => state.weigher.target) else return error_line(:no_target)
   protocol.target_line(target)
 }
 
 fn set_target(label: Grams, aim: Grams, upper: Grams) -> Text {
-  target = Target.from_weights(label, aim, upper) else return "error bad_target\n"
+  target = Target.from_weights(label, aim, upper) else return error_line(:bad_target)
   shared_state.change(Shared, (state, _) => { state.weigher.target = target })
   protocol.target_line(target)
 }
@@ -82,8 +83,8 @@ fn hand_over(number: ShiftNumber?) -> Text {
   claim before State.end_shift(_, passed) { passed == number }
   claim if last State.end_shift returned lines { result == lines }
 
-  shared_state.change(Shared, (state, _) => state.end_shift(number)) catch refusal {
-    "error {refusal.name}\n"
+  shared_state.change(Shared, (state, _) => state.end_shift(number)) catch error {
+    error_line(error)
   }
 }
 
@@ -118,12 +119,12 @@ fn signal_jar(
   if listener.is_draining() and not is_repeat { fail listener.EndReason.draining }
 
   jar = shared_state.change(Shared, (state, _) => state.weigher.signal(number)) catch refusal {
-    return "error {refusal.name}\n"
+    return error_line(protocol.error_for(refusal))
   }
 
   if not is_finished(jar) and wait_for_jar(edit connection, jar) is :left { has_left = true }
 
-  report = shared_state.read(Shared, state => state.report(jar)) else return "error forgotten\n"
+  report = shared_state.read(Shared, state => state.report(jar)) else return error_line(:forgotten)
   protocol.report_line(report)
 }
 
@@ -147,7 +148,7 @@ fn wait_for_jar(edit connection: listener.Connection, jar: JarNumber) -> Presenc
 // one takes no memory and holds nobody up.
 fn watch(edit connection: listener.Connection) {
   var next = first_unfinished()
-  connection.send("watching next={next}\n")
+  connection.send(protocol.watching_line(next))
   connection.idle_timeout = forever  // TCP keepalive drops a watcher that has gone.
   loop {
     // A watcher isn't marked as idle, since a shutdown would then drop it while jars still finish.
@@ -156,14 +157,14 @@ fn watch(edit connection: listener.Connection) {
       jar_finished,
       () => is_finished(next) or will_never_come(next),
     )
-    if line is not none { return connection.send("error bad_command\n") }
+    if line is not none { return connection.send(error_line(:bad_command)) }
     if will_never_come(next) { return }
 
     // A shutdown misses all its jars at once, and hasn't time to write each report by itself.
     var lines = ""
     for _ in 0..min(first_unfinished() - next, max_waiting_jars) {
       report = shared_state.read(Shared, state => state.report(next))
-        else return connection.send(lines + "error forgotten\n")
+        else return connection.send(lines + error_line(:forgotten))
       lines.add(protocol.report_line(report))
       next += 1
     }
@@ -178,8 +179,8 @@ fn will_never_come(jar: JarNumber) -> Bool { listener.is_draining() and not is_s
 // The listener calls this whenever a connection ends, unless handle_connection returned normally.
 pub fn send_goodbye(socket: net.Conn, reason: listener.EndReason) {
   match reason {
-    :full => _ = Net.write(socket, "error too_many_clients\n")
-    :too_long => _ = Net.write(socket, "error bad_command\n")
+    :full => _ = Net.write(socket, error_line(:too_many_clients))
+    :too_long => _ = Net.write(socket, error_line(:bad_command))
     :draining | :idle | :stopped(_) | :closed | :aborted => {}
   }
 }
