@@ -88,18 +88,7 @@ fn hand_over(number: ShiftNumber?) -> Text {
   }
 }
 
-fn first_unfinished() -> JarNumber {
-  shared_state.read(Shared, state => state.weigher.first_unfinished())
-}
-
-fn is_finished(jar: JarNumber) -> Bool { jar < first_unfinished() }
-
-fn is_signaled(jar: JarNumber) -> Bool {
-  jar < shared_state.read(Shared, state => state.weigher.next_number)
-}
-
-// Replies when the jar is finished. If the client leaves first, this sets `has_left`, and the jar
-// still stays in line.
+// Puts a jar in line, unless `number` is a repeat, and returns its report once it's finished.
 fn signal_jar(
   edit connection: listener.Connection,
   number: JarNumber?,
@@ -122,26 +111,30 @@ fn signal_jar(
     return error_line(protocol.error_for(refusal))
   }
 
-  if not is_finished(jar) and wait_for_jar(edit connection, jar) is :left { has_left = true }
+  if not is_finished(jar) { wait_for_jar(edit connection, jar, edit has_left) }
 
   report = shared_state.read(Shared, state => state.report(jar)) else return error_line(:forgotten)
   protocol.report_line(report)
 }
 
-type Presence = stayed | left
-
-// Waits until the jar is finished, and returns whether the client's close arrived first. A close is
-// only noticed once. This fails if the connection was aborted.
-fn wait_for_jar(edit connection: listener.Connection, jar: JarNumber) -> Presence {
+// Waits until the jar is finished, and sets `has_left` if the client's close arrives first. This
+// fails if the connection was aborted. Either way, the jar stays in line.
+fn wait_for_jar(edit connection: listener.Connection, jar: JarNumber, edit has_left: Bool) {
   connection.flush()
   key = jar_finished.derive(jar)
-  first_event = connection.wait_for(key, forever, () => is_finished(jar))
+
+  // This sees a close or an abort that comes while the jar waits. It reports a close only once.
+  if connection.wait_for(key, forever, () => is_finished(jar)) is :peer_closed { has_left = true }
+
+  // A close ends that wait early, but the client is still owed its report.
   if not key.wait_until(forever, () => is_finished(jar)) { fail listener.EndReason.draining }
 
-  // The first wait may have missed a close that came just before the jar, or an abort after one.
-  last_look = connection.wait_for(key, 0s, () => false)
+  // This sees a close that the first wait missed, because the jar was finished before it looked. It
+  // doesn't wait.
+  if connection.wait_for(key, 0s, () => false) is :peer_closed { has_left = true }
+
+  // This sees an abort that followed a close, which the waits no longer look for.
   if Net.peek(connection.socket) is :broken { fail listener.EndReason.aborted }
-  if first_event is :peer_closed or last_look is :peer_closed { :left } else { :stayed }
 }
 
 // Sends every report from now on. A watcher keeps only its place among the saved reports, so a slow
@@ -171,6 +164,16 @@ fn watch(edit connection: listener.Connection) {
 
     connection.send(lines)
   }
+}
+
+fn first_unfinished() -> JarNumber {
+  shared_state.read(Shared, state => state.weigher.first_unfinished())
+}
+
+fn is_finished(jar: JarNumber) -> Bool { jar < first_unfinished() }
+
+fn is_signaled(jar: JarNumber) -> Bool {
+  jar < shared_state.read(Shared, state => state.weigher.next_number)
 }
 
 // Returns true if the server is shutting down, and this jar didn't join the line in time.
