@@ -1,24 +1,14 @@
 // Runs the built server at its largest: 24 hoppers, a full line of 100 clients, and more jars than
-// it keeps reports for, first unchecked, then checked, and then with constant handovers. It runs in
-// an empty folder, with the program in PROGRAM and a port in PORT.
+// it keeps reports for, first unchecked, then checked, and then with constant handovers.
 import exec
-import net
-import settings
 import tasks
 import unix
-import server/listener { Connection }
+import ./helpers { Client, connect, start_server }
 
 const clients = 100
 const jars_each = 101
 
 type Grams = Decimal(1)
-
-fn read_reply(edit connection: Connection) -> Text { connection.read_line(1000).utf8_lossy() }
-
-fn ask(edit connection: Connection, command: Str) -> Text {
-  connection.send("{command}\n")
-  read_reply(edit connection)
-}
 
 fn field(line: Str, name: Str) -> Text {
   line.words().filter_map(word => word.strip_prefix("{name}=")).first()
@@ -30,29 +20,25 @@ fn grams(line: Str, name: Str) -> Grams { Grams.read(field(line, name)) else pan
 fn count(line: Str, name: Str) -> Int { field(line, name).to_int() else panic("not a count") }
 
 // Returns the reports that one client got.
-fn signal_jars(port: net.Port) -> List<Text> {
-  socket = net.connect("127.0.0.1", port)
-  var connection = listener.wrap_outgoing(socket.id(), 60s), reports = List<Text>()
-  for _ in 0..jars_each { reports.push(ask(edit connection, "ready")) }
+fn signal_jars() -> List<Text> {
+  var client = connect(), reports = List<Text>()
+  for _ in 0..jars_each { reports.push(client.ask("ready")) }
   reports
 }
 
-fn watch_jars(edit watcher: Connection) -> List<Text> {
+fn watch_jars(edit watcher: Client) -> List<Text> {
   var reports = List<Text>()
-  for _ in 0..clients * jars_each { reports.push(read_reply(edit watcher)) }
+  for _ in 0..clients * jars_each { reports.push(watcher.read_reply()) }
   reports
 }
 
-fn run_shift(port: net.Port) {
-  watcher_socket = net.connect("127.0.0.1", port)
-  var watcher = listener.wrap_outgoing(watcher_socket.id(), 60s)
-  _ = ask(edit watcher, "target 500 505 520")
-  if ask(edit watcher, "watch") != "watching next=1" { panic("couldn't watch") }
+fn run_shift() {
+  var watcher = connect()
+  _ = watcher.ask("target 500 505 520")
+  if watcher.ask("watch") != "watching next=1" { panic("couldn't watch") }
 
-  (watched, replies) = tasks.all(
-    () => watch_jars(edit watcher),
-    () => tasks.map_index(clients, _ => signal_jars(port)),
-  )
+  (watched, replies) =
+    tasks.all(() => watch_jars(edit watcher), () => tasks.map_index(clients, _ => signal_jars()))
   if watched.sorted() != replies.flat_map(list => list).sorted() { panic("the reports differ") }
 
   var packed: Grams = 0
@@ -62,31 +48,27 @@ fn run_shift(port: net.Port) {
     packed += grams(report, "actual")
   }
 
-  socket = net.connect("127.0.0.1", port)
-  var connection = listener.wrap_outgoing(socket.id(), 60s)
-  if ask(edit connection, "ready 1") != "error forgotten" { panic("jar 1 wasn't refused") }
-  if ask(edit connection, "ready {watched.size}") != watched[watched.size - 1] {
+  var client = connect()
+  if client.ask("ready 1") != "error forgotten" { panic("jar 1 wasn't refused") }
+  if client.ask("ready {watched.size}") != watched[watched.size - 1] {
     panic("a repeat got another answer")
   }
 
-  mass = ask(edit connection, "mass")
+  mass = client.ask("mass")
   elsewhere = grams(mass, "reworked") + grams(mass, "held") + grams(mass, "stuck")
   if grams(mass, "fed") != packed + elsewhere { panic("the books don't add up: {mass}") }
 }
 
 // Goes on from run_shift with the largest jars, whose limits are narrow enough to reject many.
-fn run_checked_shift(port: net.Port) {
-  socket = net.connect("127.0.0.1", port)
-  var connection = listener.wrap_outgoing(socket.id(), 60s)
-  _ = ask(edit connection, "check on")
-  _ = ask(edit connection, "target 9900 9950 10000")
-  packed_before = grams(ask(edit connection, "mass"), "packed")
-  _ = ask(edit connection, "watch")
+fn run_checked_shift() {
+  var client = connect()
+  _ = client.ask("check on")
+  _ = client.ask("target 9900 9950 10000")
+  packed_before = grams(client.ask("mass"), "packed")
+  _ = client.ask("watch")
 
-  (watched, replies) = tasks.all(
-    () => watch_jars(edit connection),
-    () => tasks.map_index(clients, _ => signal_jars(port)),
-  )
+  (watched, replies) =
+    tasks.all(() => watch_jars(edit client), () => tasks.map_index(clients, _ => signal_jars()))
   if watched.sorted() != replies.flat_map(list => list).sorted() { panic("the reports differ") }
 
   var passed = 0, underweight = 0, overweight = 0, excess: Grams = 0
@@ -107,26 +89,25 @@ fn run_checked_shift(port: net.Port) {
 
   if passed == 0 or underweight == 0 or overweight == 0 { panic("a verdict never came up") }
 
-  clerk_socket = net.connect("127.0.0.1", port)
-  var clerk = listener.wrap_outgoing(clerk_socket.id(), 60s)
-  counts = ask(edit clerk, "check")
+  var clerk = connect()
+  counts = clerk.ask("check")
   if not counts.ends_with(
     " passed={passed} underweight={underweight} overweight={overweight} excess={excess}"
   ) {
     panic("the counts differ: {counts}")
   }
 
-  mass = ask(edit clerk, "mass")
+  mass = clerk.ask("mass")
   packed = packed_before + excess + Grams.units(99_000 * passed)
   elsewhere = grams(mass, "reworked") + grams(mass, "held") + grams(mass, "stuck")
   if grams(mass, "fed") != packed + elsewhere { panic("the books don't add up: {mass}") }
 }
 
 // Returns the closing figures as one line, once it has checked that they add up.
-fn hand_over(edit clerk: Connection, command: Str = "reset") -> Text {
-  stats = ask(edit clerk, command)
-  check = read_reply(edit clerk)
-  shift = "{stats} {check} {read_reply(edit clerk)}"
+fn hand_over(edit clerk: Client, command: Str = "reset") -> Text {
+  stats = clerk.ask(command)
+  check = clerk.read_reply()
+  shift = "{stats} {check} {clerk.read_reply()}"
   jars = ["filled", "missed", "rejected", "waiting"].sum(name => count(shift, name))
   kimchi = ["packed", "reworked", "held", "stuck"].sum(name => grams(shift, name))
   if count(shift, "signaled") != jars or grams(shift, "fed") != kimchi {
@@ -137,7 +118,7 @@ fn hand_over(edit clerk: Connection, command: Str = "reset") -> Text {
 }
 
 // Ends a shift every millisecond or so, until the shifts have counted all of the clients' jars.
-fn keep_handing_over(edit clerk: Connection) -> List<Text> {
+fn keep_handing_over(edit clerk: Client) -> List<Text> {
   var shifts = List<Text>(), finished = 0
   deadline = Clock.monotonic() + 2m
   while finished < clients * jars_each and tasks.sleep(1ms) is :woke {
@@ -151,13 +132,12 @@ fn keep_handing_over(edit clerk: Connection) -> List<Text> {
 }
 
 // Goes on from run_checked_shift, with handovers while the line is full.
-fn run_short_shifts(port: net.Port) {
-  socket = net.connect("127.0.0.1", port)
-  var clerk = listener.wrap_outgoing(socket.id(), 60s)
+fn run_short_shifts() {
+  var clerk = connect()
   _ = hand_over(edit clerk)
   (shifts, replies) = tasks.all(
     () => keep_handing_over(edit clerk),
-    () => tasks.map_index(clients, _ => signal_jars(port)),
+    () => tasks.map_index(clients, _ => signal_jars()),
   )
 
   reports = replies.flat_map(list => list)
@@ -182,23 +162,10 @@ fn run_short_shifts(port: net.Port) {
 }
 
 fn main() {
-  program = Env.get("PROGRAM") else panic("PROGRAM isn't set")
-  port = settings.port("PORT") else panic("PORT isn't set")
-  command = exec.any_program(program, [
-    "--listen",
-    "127.0.0.1:{port}",
-    "--hoppers",
-    "24",
-    "--speed",
-    "1000",
-  ])
-  :started(server) = exec.start(command, exec.Start { output: :pipe, error: :inherit })
-    else panic("the server didn't start")
-  if Exec.stream(server, :output)?.next() is none { panic("the server didn't start") }
-
-  run_shift(port)
-  run_checked_shift(port)
-  run_short_shifts(port)
+  server = start_server("--hoppers 24 --speed 1000")
+  run_shift()
+  run_checked_shift()
+  run_short_shifts()
 
   // On Windows, :term is a kill.
   stopped = exec.stop(server, :term, 10s)

@@ -1,19 +1,12 @@
 // Stops the built server while its line is full and many watchers are listening, which takes real
-// time. It runs in an empty folder, with the program in PROGRAM and a port in PORT.
+// time.
 import exec
-import net
-import settings
-import tasks
 import unix
 import server/listener { Connection }
+import ./helpers { Client, connect, start_server }
 
 const jars = 100
 const watchers = 500
-
-fn ask(edit connection: Connection, command: Str) -> Text {
-  connection.send("{command}\n")
-  connection.read_line(1000).utf8_lossy()
-}
 
 // Returns the lines that arrive before the other end closes.
 fn read_to_end(edit connection: Connection) -> List<Text> {
@@ -24,36 +17,24 @@ fn read_to_end(edit connection: Connection) -> List<Text> {
   }
 }
 
-fn connect(port: net.Port, edit sockets: List<net.Conn>) -> Connection {
-  socket = net.connect("127.0.0.1", port)
-  id = socket.id()
-  sockets.push(socket)
-  listener.wrap_outgoing(id, 60s)
-}
-
 fn main() {
   // On Windows, :term is a kill.
   if Process.system() is :windows { return }
 
-  program = Env.get("PROGRAM") else panic("PROGRAM isn't set")
-  port = settings.port("PORT") else panic("PORT isn't set")
-  command = exec.any_program(program, ["--listen", "127.0.0.1:{port}", "--hoppers", "24"])
-  :started(server) = exec.start(command, exec.Start { output: :pipe, error: :pipe })
-    else panic("the server didn't start")
-  if Exec.stream(server, :output)?.next() is none { panic("the server didn't start") }
+  server = start_server("--hoppers 24", log: :pipe)
   var log = listener.wrap_outgoing(Exec.stream(server, :error) else panic("no pipe"), 60s)
 
-  var sockets = List<net.Conn>(), screens = List<Connection>(), clients = List<Connection>()
+  var screens = List<Client>(), clients = List<Client>()
   for _ in 0..watchers {
-    var screen = connect(port, edit sockets)
-    if ask(edit screen, "watch") != "watching next=1" { panic("couldn't watch") }
+    var screen = connect()
+    if screen.ask("watch") != "watching next=1" { panic("couldn't watch") }
     screens.push(screen)
   }
 
   // The reply to `target` is sent once the jar that follows it has joined the line.
   for _ in 0..jars {
-    var client = connect(port, edit sockets)
-    _ = ask(edit client, "target 500 505 520\nready")
+    var client = connect()
+    _ = client.ask("target 500 505 520\nready")
     clients.push(client)
   }
 
@@ -67,7 +48,8 @@ fn main() {
 
   var reports = List<Text>()
   for index, edit client in clients {
-    [report] = read_to_end(edit client) else panic("jar {index + 1} didn't get one report")
+    [report] =
+      read_to_end(edit client.connection) else panic("jar {index + 1} didn't get one report")
     if not report.contains(" jar={index + 1} ") { panic("not jar {index + 1}'s: {report}") }
     reports.push(report)
   }
@@ -75,6 +57,6 @@ fn main() {
   first = reports.find_where(report => report.contains("shutdown")) else panic("none was given up")
   if not reports[first..].all(report => report.contains("shutdown")) { panic("the line ran on") }
   for edit screen in screens {
-    if read_to_end(edit screen) != reports { panic("a watcher's reports differ") }
+    if read_to_end(edit screen.connection) != reports { panic("a watcher's reports differ") }
   }
 }
