@@ -7,6 +7,7 @@ import ./helpers { Client, connect, start_server }
 
 const clients = 100
 const jars_each = 101
+const jars = clients * jars_each
 
 type Grams = Decimal(1)
 
@@ -19,27 +20,44 @@ fn grams(line: Str, name: Str) -> Grams { Grams.read(field(line, name)) else pan
 
 fn count(line: Str, name: Str) -> Int { field(line, name).to_int() else panic("not a count") }
 
-// Returns the reports that one client got.
+// Has all the clients signal their jars at once, and returns the reports that they got.
 fn signal_jars() -> List<Text> {
-  var client = connect(), reports = List<Text>()
-  for _ in 0..jars_each { reports.push(client.ask("ready")) }
-  reports
+  replies = tasks.map_index(clients, _ => {
+    var client = connect(), reports = List<Text>()
+    for _ in 0..jars_each { reports.push(client.ask("ready")) }
+    reports
+  })
+
+  replies.flat_map(reports => reports)
 }
 
-fn watch_jars(edit watcher: Client) -> List<Text> {
-  var reports = List<Text>()
-  for _ in 0..clients * jars_each { reports.push(watcher.read_reply()) }
-  reports
-}
-
-fn run_shift() {
+// The same, but with a watcher, who has to get the same reports. Returns those, in order.
+fn signal_watched_jars(first_jar: Int) -> List<Text> {
   var watcher = connect()
-  _ = watcher.ask("target 500 505 520")
-  if watcher.ask("watch") != "watching next=1" { panic("couldn't watch") }
+  if watcher.ask("watch") != "watching next={first_jar}" { panic("couldn't watch") }
 
-  (watched, replies) =
-    tasks.all(() => watch_jars(edit watcher), () => tasks.map_index(clients, _ => signal_jars()))
-  if watched.sorted() != replies.flat_map(list => list).sorted() { panic("the reports differ") }
+  (watched, replies) = tasks.all(() => read_reports(edit watcher), signal_jars)
+  if watched.sorted() != replies.sorted() { panic("the reports differ") }
+  watched
+}
+
+fn read_reports(edit watcher: Client) -> List<Text> {
+  var reports = List<Text>()
+  for _ in 0..jars { reports.push(watcher.read_reply()) }
+  reports
+}
+
+// All that `mass` says was fed has to be in the jars, which hold `packed`, or still in the plant.
+fn check_books(mass: Str, packed: Grams) {
+  elsewhere = ["reworked", "held", "stuck"].sum(name => grams(mass, name))
+  if grams(mass, "fed") != packed + elsewhere { panic("the books don't add up: {mass}") }
+}
+
+// Returns what the jars really got between them.
+fn run_unchecked_jars() -> Grams {
+  var plant = connect()
+  _ = plant.ask("target 500 505 520")
+  watched = signal_watched_jars(first_jar: 1)
 
   var packed: Grams = 0
   for index, report in watched {
@@ -48,28 +66,19 @@ fn run_shift() {
     packed += grams(report, "actual")
   }
 
-  var client = connect()
-  if client.ask("ready 1") != "error forgotten" { panic("jar 1 wasn't refused") }
-  if client.ask("ready {watched.size}") != watched[watched.size - 1] {
-    panic("a repeat got another answer")
-  }
-
-  mass = client.ask("mass")
-  elsewhere = grams(mass, "reworked") + grams(mass, "held") + grams(mass, "stuck")
-  if grams(mass, "fed") != packed + elsewhere { panic("the books don't add up: {mass}") }
+  var clerk = connect()
+  if clerk.ask("ready 1") != "error forgotten" { panic("jar 1 wasn't refused") }
+  if clerk.ask("ready {jars}") != watched[jars - 1] { panic("a repeat got another answer") }
+  check_books(clerk.ask("mass"), packed)
+  packed
 }
 
-// Goes on from run_shift with the largest jars, whose limits are narrow enough to reject many.
-fn run_checked_shift() {
-  var client = connect()
-  _ = client.ask("check on")
-  _ = client.ask("target 9900 9950 10000")
-  packed_before = grams(client.ask("mass"), "packed")
-  _ = client.ask("watch")
-
-  (watched, replies) =
-    tasks.all(() => watch_jars(edit client), () => tasks.map_index(clients, _ => signal_jars()))
-  if watched.sorted() != replies.flat_map(list => list).sorted() { panic("the reports differ") }
+// Goes on in the same shift with the largest jars, whose limits are narrow enough to reject many.
+fn run_checked_jars(packed_before: Grams) {
+  var plant = connect()
+  _ = plant.ask("check on")
+  _ = plant.ask("target 9900 9950 10000")
+  watched = signal_watched_jars(first_jar: jars + 1)
 
   var passed = 0, underweight = 0, overweight = 0, excess: Grams = 0
   for report in watched.filter(report => not report.starts_with("miss ")) {
@@ -97,10 +106,7 @@ fn run_checked_shift() {
     panic("the counts differ: {counts}")
   }
 
-  mass = clerk.ask("mass")
-  packed = packed_before + excess + Grams.units(99_000 * passed)
-  elsewhere = grams(mass, "reworked") + grams(mass, "held") + grams(mass, "stuck")
-  if grams(mass, "fed") != packed + elsewhere { panic("the books don't add up: {mass}") }
+  check_books(clerk.ask("mass"), packed_before + excess + Grams.units(99_000 * passed))
 }
 
 // Returns the closing figures as one line, once it has checked that they add up.
@@ -108,12 +114,9 @@ fn hand_over(edit clerk: Client, command: Str = "reset") -> Text {
   stats = clerk.ask(command)
   check = clerk.read_reply()
   shift = "{stats} {check} {clerk.read_reply()}"
-  jars = ["filled", "missed", "rejected", "waiting"].sum(name => count(shift, name))
-  kimchi = ["packed", "reworked", "held", "stuck"].sum(name => grams(shift, name))
-  if count(shift, "signaled") != jars or grams(shift, "fed") != kimchi {
-    panic("a shift doesn't add up: {shift}")
-  }
-
+  counted = ["filled", "missed", "rejected", "waiting"].sum(name => count(shift, name))
+  if count(shift, "signaled") != counted { panic("a shift's jars don't add up: {shift}") }
+  check_books(shift, grams(shift, "packed"))
   shift
 }
 
@@ -121,7 +124,7 @@ fn hand_over(edit clerk: Client, command: Str = "reset") -> Text {
 fn keep_handing_over(edit clerk: Client) -> List<Text> {
   var shifts = List<Text>(), finished = 0
   deadline = Clock.monotonic() + 2m
-  while finished < clients * jars_each and tasks.sleep(1ms) is :woke {
+  while finished < jars and tasks.sleep(1ms) is :woke {
     if Clock.monotonic() > deadline { panic("the shifts counted only {finished} jars") }
     shift = hand_over(edit clerk)
     finished += count(shift, "signaled") - count(shift, "waiting")
@@ -131,16 +134,11 @@ fn keep_handing_over(edit clerk: Client) -> List<Text> {
   shifts
 }
 
-// Goes on from run_checked_shift, with handovers while the line is full.
+// Ends that first shift, and goes on with handovers while the line is full.
 fn run_short_shifts() {
   var clerk = connect()
   _ = hand_over(edit clerk)
-  (shifts, replies) = tasks.all(
-    () => keep_handing_over(edit clerk),
-    () => tasks.map_index(clients, _ => signal_jars()),
-  )
-
-  reports = replies.flat_map(list => list)
+  (shifts, reports) = tasks.all(() => keep_handing_over(edit clerk), signal_jars)
   for (name, start) in [("filled", "fill "), ("missed", "miss "), ("rejected", "reject ")] {
     counted = shifts.sum(shift => count(shift, name))
     reported = reports.count(report => report.starts_with(start))
@@ -163,8 +161,8 @@ fn run_short_shifts() {
 
 fn main() {
   server = start_server("--hoppers 24 --speed 1000")
-  run_shift()
-  run_checked_shift()
+  packed = run_unchecked_jars()
+  run_checked_jars(packed)
   run_short_shifts()
 
   // On Windows, :term is a kill.
