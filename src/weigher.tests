@@ -244,10 +244,11 @@ test "with room between the limits, sticky jars really average their aim, and fe
   expect weigher.rejected < 180 and weigher.short == 0 and weigher.missed == 0
 }
 
-test "after a change to smaller jars, checking leaves few of them underweight" {
+// Runs 200 jars of 5 kg and then 200 of 250 g, and lets the hoppers settle before each.
+fn run_large_then_small(is_checked: Bool) -> List<Report> {
   large = Target { label: 5000, aim: 5050, upper: 5200 }
   var weigher = weigher_for(large), reports = List<Report>()
-  weigher.is_checking = true
+  weigher.is_checking = is_checked
   for target in [large, Target { label: 250, aim: 252.5, upper: 260 }] {
     weigher.target = target
     weigher.settle()
@@ -257,8 +258,22 @@ test "after a change to smaller jars, checking leaves few of them underweight" {
     }
   }
 
+  reports
+}
+
+test "after a change to smaller jars, checking leaves few of them underweight" {
+  reports = run_large_then_small(is_checked: true)
   expect reports[200..].count(report => report.outcome is :rejected(_, :underweight)) <= 10
   expect reports.all(report => report.trim is some(trim) and trim >= 0)
+}
+
+test "after a change to smaller jars, old residue overfills as many as README.md says" {
+  fills = fills_in(run_large_then_small(is_checked: false)[200..])
+  expect fills.size == 200 and fills.count(fill => fill.actual > 260) == 26
+  expect fills.find_last_where(fill => fill.actual > 260) == 173 - 1
+
+  checked = run_large_then_small(is_checked: true)[200..]
+  expect checked.count(report => report.outcome is :rejected(_, :overweight)) == 27
 }
 
 test "a new shift starts from the jars in line and the kimchi in the hoppers" {
