@@ -16,8 +16,8 @@
 
 ## Other rules
 ### The line
-- The machine moves in ticks of 50 ms, and stands still until it has a target. It finishes at most 80 jars a minute, and a jar's wait starts when it reaches the chute.
-- The best combination is the one that's closest to the aim, once 0.1 g is taken off that distance for each jar that each of its portions was passed over for. A rejected jar counts too.
+- The machine moves in ticks of 50 ms, and stands still until it has a target. It finishes at most 80 jars a minute, since a jar reaches the chute 15 ticks after the last one left. Its wait starts there.
+- The best combination is the one that's closest to the jar's aim, or a checked jar's working aim, once 0.1 g is taken off that distance for each jar that each of its portions was passed over for. A rejected jar counts too.
 
 ### Portions
 - Portions are made for the first waiting jar, or if no jar waits, for the one that would be signaled now. If that jar is checked, "the aim" in these rules is its working aim, with the latest trim, even if the jar joined the line earlier.
@@ -33,8 +33,14 @@
 ### Check-weighing
 - The checkweigher reads a jar exactly, and takes no time.
 - After each checked jar that got kimchi, passed or rejected, the trim changes by an eighth of (measured − actual − trim). That step is rounded to the nearest 0.1 g, with halves away from zero. If it would take the trim below 0.0, the trim becomes 0.0, and the next step starts there.
+- There's one trim, which belongs to the label of the last checked jar that got kimchi. For any other label it's 0.0, and the next step starts there. A new aim or upper limit keeps it, and so does switching checking off and on.
+- `check` shows the trim for the current target's label, or 0.0 if there's no target. A report shows the whole trim, even if the upper limit cut the working aim short. `target` shows the aim as it was set.
 
 ### Connections
 - A connection's next command isn't run until its jar is finished, so it has one jar in line at most.
+- A client that signals no jar hasn't left, however soon it closes, and neither has one that only repeats a finished jar's number. A close that arrives after the jar is finished, but before the server has got round to its report, counts as leaving.
+- A client that has left gets `error client_left` even for a command that would have changed nothing, such as a bad target or `reset N` for a shift that has ended.
+- If a connection is aborted while its jar waits, none of its later commands run. After a full close, they also stop once a reply has bounced.
+- While a jar waits, the server takes in 64 KB of its client's later commands, and the system holds some more. A close behind all that is held back, though an abort isn't.
 - During a shutdown, the whole commands that have already arrived are answered, including a repeat. A connection closes when it has none left, or at its first `ready` for a new jar. Half a line is dropped.
 - A client that has stopped reading is cut off 3.8 seconds after SIGTERM, with a line on standard error. It's waited for even if no jar is in line, since it may still be owed a report.
