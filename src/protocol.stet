@@ -1,4 +1,5 @@
 // The lines that clients send and receive. README.md describes them.
+import ./checkweigher { Checkweigher }
 import ./ring { Fill, Ring }
 import ./target { Grams, Target }
 import ./weigher { JarNumber, Refusal, Report, ShiftNumber, Weigher }
@@ -69,12 +70,16 @@ pub fn target_line(target: Target) -> Text {
 }
 
 pub fn check_line(machine: Weigher) -> Text {
-  checkweigher = machine.checkweigher
   state = if machine.is_checking { "on" } else { "off" }
-  trim: Grams = if machine.target is some(target) { checkweigher.trim_for(target) } else { 0 }
-  "check state={state} trim={trim} passed={checkweigher.passed}"
-    + " underweight={checkweigher.underweight} overweight={checkweigher.overweight}"
-    + " excess={checkweigher.excess}\n"
+  trim: Grams = if machine.target is some(target) {
+    machine.checkweigher.trim_for(target)
+  } else {
+    0
+  }
+
+  Checkweigher { passed, underweight, overweight, excess, .. } = machine.checkweigher
+  "check state={state} trim={trim} passed={passed} underweight={underweight}"
+    + " overweight={overweight} excess={excess}\n"
 }
 
 // Clients see the hoppers numbered from 1.
