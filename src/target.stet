@@ -6,8 +6,8 @@ pub type Grams = Decimal(1)
 pub const min_label: Grams = 50
 pub const max_upper: Grams = 10_000
 
-// Only the machine's running totals grow without limit. Those have room for 9 × 10^17 g, which is
-// about 2,000 years of the largest jars at the top speed.
+// Only the machine's running totals, counts and numbers grow without limit. The totals would run
+// out first, at 9 × 10^17 g, which is about 2,000 years of the largest jars at the top speed.
 pub fn total_is_too_large() -> never { panic("a running total is too large") }
 
 pub fn add_to_total(edit total: Grams, weight: Grams) {
